@@ -1,0 +1,24 @@
+# Notes
+
+## Open questions about the spec
+- **Does sending an endpoint give it away?** The spec counts "copies in transit", so a message
+  carries a copy, and the sender keeps its own hold until it releases it, as with Unix sockets.
+- **Who gets the notice if several programs hold the surviving peer?** The spec gives one notice to
+  each peer, so it goes to whichever holder reads it first, as a message does.
+- **When does collection run?** The spec doesn't say, so it runs only when the caller asks.
+
+## Rules that must always hold
+1. An endpoint that any program holds, or could obtain by receiving, however many steps that takes,
+   is never closed, and loses none of its unread messages.
+2. After a collection, every other endpoint is closed. Being able to send to a queue keeps nothing
+   in it alive.
+3. Each surviving peer gets exactly one notice when its partner closes, and none before.
+4. Collection examines only endpoints in transit, however many others are open.
+5. Messages arrive once each, in the order sent, with the endpoints that were put in them.
+6. A released handle never works again, and a refused call changes nothing.
+
+## Other rules
+- The notice comes after the messages that the partner sent before it closed. If the peer is in
+  transit, the notice waits for whoever receives the peer.
+- A send to a stranded endpoint succeeds until that endpoint is collected, and the message is then
+  dropped with the rest of its queue.

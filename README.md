@@ -1,0 +1,4 @@
+# lostmail
+
+Simulated message channels whose endpoints can travel inside messages, with a collector for the
+endpoints that get stranded in one another's unread queues.
