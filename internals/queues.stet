@@ -1,0 +1,52 @@
+// First-in, first-out queues that share one pool of nodes. An empty queue owns no memory, and a
+// steady flow of items needs no allocation, however many queues come and go.
+
+// The two ends of a chain of nodes. `last` means nothing while the queue is empty.
+pub type Queue { first: Size? = none, last: Size = 0 }
+
+// A node with no item is vacant, and its `next` is then the next vacant node.
+type Node<T: Owned> { item: T?, next: Size? }
+
+pub type Pool<T: Owned> { nodes: List<Node<T>>, first_vacant: Size? }
+
+pub fn Queue.new() -> Queue { Queue {} }
+
+pub fn Queue.is_empty(self) -> Bool { @first is none }
+
+pub fn Pool.new() -> Pool<T> { Pool { nodes: [], first_vacant: none } }
+
+pub fn Pool.push(edit self, edit queue: Queue, take item: T) {
+  at = @claim_node()
+  @nodes[at] = Node { item, next: none }
+  if queue.is_empty() { queue.first = at } else { @nodes[queue.last].next = at }
+  queue.last = at
+}
+
+pub fn Pool.pop(edit self, edit queue: Queue) -> T? {
+  at = try queue.first
+  edit node = @nodes[at]
+  queue.first = node.next
+  node.next = @first_vacant
+  @first_vacant = at
+  node.item.take() else panic("a node in a queue has an item")
+}
+
+// Visits a queue's items, oldest first.
+pub fn Pool.each(self, queue: Queue, visit: fn(T)) {
+  var next = queue.first
+  while next is some(at) {
+    node = @nodes[at]
+    visit(node.item else panic("a node in a queue has an item"))
+    next = node.next
+  }
+}
+
+fn Pool.claim_node(edit self) -> Size {
+  if @first_vacant is some(at) {
+    @first_vacant = @nodes[at].next
+    return at
+  }
+
+  @nodes.push(Node { item: none, next: none })
+  @nodes.size - 1
+}
