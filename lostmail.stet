@@ -13,9 +13,11 @@ pub type Handle = handles.Handle
 // opened, and a number is never reused.
 pub type EndpointId = distinct Int
 
-pub type Delivery<Body: Owned> = message(Body) | partner_closed | empty
+// A message comes with a new handle for each endpoint that was enclosed in it, in the same order.
+pub type Delivery<Body: Owned> = message(Body, List<Handle>) | partner_closed | empty
 
-pub data Status { id: EndpointId, holders: Size, is_partner_open: Bool }
+// An endpoint's holders are its handles plus its copies in transit, which are in unread messages.
+pub data Status { id: EndpointId, holders: Size, in_transit: Size, is_partner_open: Bool }
 
 // A call that's refused changes nothing.
 pub data ReleasedHandle {}
@@ -37,8 +39,15 @@ type Endpoint {
   id: EndpointId,
   state: State = :connected,
   holders: Size = 1,
+  in_transit: Size = 0,
   letters: Queue = Queue(),
+
+  // The slots of the endpoints in all those letters. They have a queue of their own, so that they
+  // can be found without passing over letters that have none.
+  enclosures: Queue = Queue(),
 }
+
+type Letter<Body: Owned> { body: Body, enclosure_count: Size }
 
 // All the channels of one simulation. Body is what a message says.
 pub type PostOffice<Body: Owned> {
@@ -46,9 +55,13 @@ pub type PostOffice<Body: Owned> {
   endpoints: List<Endpoint>,
   vacant_pairs: List<Size>,
   handles: handles.Table,
-  letters: Pool<Body>,
+  letters: Pool<Letter<Body>>,
+  enclosures: Pool<Size>,
   opened_count: Int,
   pub readonly open_count: Size,
+
+  // This is empty between calls, and is only kept for its memory.
+  worklist: List<Size>,
 }
 
 fn partner_of(slot: Size) -> Size { slot ^ 1 }
@@ -59,8 +72,10 @@ pub fn PostOffice.new() -> PostOffice<Body> {
     vacant_pairs: [],
     handles: handles.Table(),
     letters: Pool.new(),
+    enclosures: Pool.new(),
     opened_count: 0,
     open_count: 0,
+    worklist: [],
   }
 }
 
@@ -88,44 +103,81 @@ pub fn PostOffice.duplicate(edit self, handle: Handle) -> Handle fails ReleasedH
   @handles.add(slot)
 }
 
-// Queues a message on the other end of the channel.
-pub fn PostOffice.send(edit self, handle: Handle, take body: Body)
+// Queues a message on the other end of the channel, with a copy of each enclosed endpoint. The
+// sender keeps its own handles, so to hand an endpoint over, release it afterward.
+pub fn PostOffice.send(edit self, handle: Handle, take body: Body, enclosed: [Handle] = [])
     fails PartnerClosed | ReleasedHandle {
   slot = @slot_of(handle)
+  for each in enclosed { _ = @slot_of(each) }
   if @endpoints[slot].state is not :connected { fail PartnerClosed {} }
-  @letters.push(edit @endpoints[partner_of(slot)].letters, body)
+
+  to = partner_of(slot)
+  @letters.push(edit @endpoints[to].letters, Letter { body, enclosure_count: enclosed.size })
+  for each in enclosed {
+    sent = @handles.get(each) else panic("the enclosed handles were checked")
+    @endpoints[sent].holders += 1
+    @endpoints[sent].in_transit += 1
+    @enclosures.push(edit @endpoints[to].enclosures, sent)
+  }
 }
 
 // Takes the oldest unread message, and never waits. If the partner has closed, its last message is
 // followed by one :partner_closed, and after that the queue stays empty.
 pub fn PostOffice.receive(edit self, handle: Handle) -> Delivery<Body> fails ReleasedHandle {
   slot = @slot_of(handle)
-  edit endpoint = @endpoints[slot]
-  if @letters.pop(edit endpoint.letters) is some(body) { return :message(body) }
-  if endpoint.state is not :notice_waiting { return :empty }
-  endpoint.state = :notice_read
-  :partner_closed
+  letter = @letters.pop(edit @endpoints[slot].letters) else {
+    if @endpoints[slot].state is not :notice_waiting { return :empty }
+    @endpoints[slot].state = :notice_read
+    return :partner_closed
+  }
+
+  // Each copy in transit becomes a handle, so no endpoint's total of holders changes.
+  var received = List<Handle>()
+  for _ in 0..letter.enclosure_count {
+    arrived = @enclosures.pop(edit @endpoints[slot].enclosures)
+      else panic("a letter's enclosures are queued with it")
+    @endpoints[arrived].in_transit -= 1
+    received.push(@handles.add(arrived))
+  }
+
+  :message(letter.body, received)
 }
 
-// Gives up a hold. If it was the endpoint's last holder, the endpoint closes.
+// Gives up a hold. If it was the endpoint's last holder, the endpoint closes at once, and so does
+// any endpoint whose last holder was in the messages that this drops.
 pub fn PostOffice.release(edit self, handle: Handle) fails ReleasedHandle {
   slot = @handles.remove(handle) else fail ReleasedHandle {}
-  @endpoints[slot].holders -= 1
-  if @endpoints[slot].holders == 0 { @close(slot) }
+  @drop_holder(slot)
+
+  // This isn't recursive, since endpoints can be nested in one another's queues to any depth.
+  while @worklist.pop() is some(unheld) {
+    while @enclosures.pop(edit @endpoints[unheld].enclosures) is some(enclosed) {
+      @endpoints[enclosed].in_transit -= 1
+      @drop_holder(enclosed)
+    }
+
+    @close(unheld)
+  }
 }
 
 pub fn PostOffice.status(self, handle: Handle) -> Status fails ReleasedHandle {
-  Endpoint { id, holders, state, .. } = @endpoints[@slot_of(handle)]
-  Status { id, holders, is_partner_open: state is :connected }
+  Endpoint { id, holders, in_transit, state, .. } = @endpoints[@slot_of(handle)]
+  Status { id, holders, in_transit, is_partner_open: state is :connected }
 }
 
 fn PostOffice.slot_of(self, handle: Handle) -> Size {
   @handles.get(handle) else fail ReleasedHandle {}
 }
 
-// Drops an endpoint's unread messages, and leaves a notice for its partner if that's still open.
+// Adds the endpoint to the worklist if this was its last holder.
+fn PostOffice.drop_holder(edit self, slot: Size) {
+  @endpoints[slot].holders -= 1
+  if @endpoints[slot].holders == 0 { @worklist.push(slot) }
+}
+
+// Drops an endpoint's unread letters, and leaves a notice for its partner if that's still open.
 fn PostOffice.close(edit self, slot: Size) {
-  require @endpoints[slot].state is not :closed
+  require @endpoints[slot].state is not :closed, @endpoints[slot].enclosures.is_empty()
 
   while @letters.pop(edit @endpoints[slot].letters) is not none {}
   if replace(edit @endpoints[slot].state, :closed) is :connected {

@@ -4,10 +4,10 @@ test "messages arrive in order, at the other end" {
   office.send(left, "one")
   office.send(left, "two")
   office.send(right, "back")
-  expect office.receive(right) == :message("one")
-  expect office.receive(right) == :message("two")
+  expect office.receive(right) == :message("one", [])
+  expect office.receive(right) == :message("two", [])
   expect office.receive(right) == :empty
-  expect office.receive(left) == :message("back")
+  expect office.receive(left) == :message("back", [])
 }
 
 test "the notice comes once, after the partner's last message" {
@@ -17,7 +17,7 @@ test "the notice comes once, after the partner's last message" {
   office.release(left)
   expect not office.status(right).is_partner_open
   expect office.send(right, "wait") fails PartnerClosed {}
-  expect office.receive(right) == :message("goodbye")
+  expect office.receive(right) == :message("goodbye", [])
   expect office.receive(right) == :partner_closed
   expect office.receive(right) == :empty
   expect office.send(right, "wait") fails PartnerClosed {}
@@ -52,4 +52,76 @@ test "a new channel inherits nothing from the one whose memory it reuses" {
     expect office.status(released) fails ReleasedHandle {}
     expect office.release(released) fails ReleasedHandle {}
   }
+}
+
+// Sends an endpoint and gives up the sender's hold on it.
+fn PostOffice.hand_over(edit self, via: Handle, take body: Body, endpoint: Handle) {
+  @send(via, body, [endpoint])
+  @release(endpoint)
+}
+
+// Receives a message that has exactly one endpoint in it.
+fn PostOffice.unwrap(edit self, handle: Handle) -> Handle {
+  :message(_, [enclosed]) = @receive(handle) else panic("expected a message with one endpoint")
+  enclosed
+}
+
+test "an endpoint in transit stays open, and keeps getting messages" {
+  var office = PostOffice<Text>.new()
+  (sender, inbox) = office.open_channel()
+  (peer, parcel) = office.open_channel()
+  office.hand_over(sender, "yours", parcel)
+  office.send(peer, "while you were away")
+  expect office.receive(peer) == :empty
+  arrived = office.unwrap(inbox)
+  expect office.receive(arrived) == :message("while you were away", [])
+}
+
+test "each copy in transit is a holder, and arrives in its own message and position" {
+  var office = PostOffice<Text>.new()
+  (sender, inbox) = office.open_channel()
+  (a, b) = office.open_channel()
+  office.send(sender, "three", [b, a, b])
+  office.send(sender, "one", [a])
+  expect office.status(b) is Status { holders: 3, in_transit: 2, .. }
+  :message("three", received) = office.receive(inbox) else panic("expected the first message")
+  expect received.map(handle => Int(office.status(handle).id)) == [3, 2, 3]
+  expect office.status(b) is Status { holders: 3, in_transit: 0, .. }
+  expect office.status(a) is Status { holders: 3, in_transit: 1, .. }
+}
+
+test "a notice waits for whoever receives the peer" {
+  var office = PostOffice<Text>.new()
+  (sender, inbox) = office.open_channel()
+  (partner, parcel) = office.open_channel()
+  office.hand_over(sender, "yours", parcel)
+  office.release(partner)
+  arrived = office.unwrap(inbox)
+  expect office.receive(arrived) == :partner_closed
+  expect office.receive(arrived) == :empty
+}
+
+test "closing an endpoint closes those that only its queue held" {
+  var office = PostOffice<Text>.new()
+  (sender, inbox) = office.open_channel()
+  (lost_peer, lost) = office.open_channel()
+  (kept_peer, kept) = office.open_channel()
+  office.send(sender, "unread", [lost, kept, lost])
+  office.release(lost)
+  office.release(inbox)
+  expect office.open_count == 4
+  expect office.receive(lost_peer) == :partner_closed
+  expect office.receive(kept_peer) == :empty
+  expect office.status(kept) is Status { holders: 1, in_transit: 0, .. }
+}
+
+test "a refused send puts nothing in transit" {
+  var office = PostOffice<Text>.new()
+  (sender, inbox) = office.open_channel()
+  (widow, released) = office.open_channel()
+  office.release(released)
+  expect office.send(sender, "bad", [widow, released]) fails ReleasedHandle {}
+  expect office.send(widow, "late", [widow]) fails PartnerClosed {}
+  expect office.status(widow) is Status { holders: 1, in_transit: 0, .. }
+  expect office.receive(inbox) == :empty
 }
