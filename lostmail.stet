@@ -3,6 +3,8 @@
 
 pub module
 
+part collector
+
 import ./internals/handles
 import ./internals/queues { Pool, Queue }
 
@@ -45,6 +47,7 @@ type Endpoint {
   // The slots of the endpoints in all those letters. They have a queue of their own, so that they
   // can be found without passing over letters that have none.
   enclosures: Queue = Queue(),
+  suspect_position: Size? = none,
 }
 
 type Letter<Body: Owned> { body: Body, enclosure_count: Size }
@@ -59,6 +62,9 @@ pub type PostOffice<Body: Owned> {
   enclosures: Pool<Size>,
   opened_count: Int,
   pub readonly open_count: Size,
+
+  // Where the next collection will start. collector.stet says which endpoints belong here.
+  suspects: List<Suspect>,
 
   // This is empty between calls, and is only kept for its memory.
   worklist: List<Size>,
@@ -75,6 +81,7 @@ pub fn PostOffice.new() -> PostOffice<Body> {
     enclosures: Pool.new(),
     opened_count: 0,
     open_count: 0,
+    suspects: [],
     worklist: [],
   }
 }
@@ -137,6 +144,7 @@ pub fn PostOffice.receive(edit self, handle: Handle) -> Delivery<Body> fails Rel
     arrived = @enclosures.pop(edit @endpoints[slot].enclosures)
       else panic("a letter's enclosures are queued with it")
     @endpoints[arrived].in_transit -= 1
+    @acquit(arrived)
     received.push(@handles.add(arrived))
   }
 
@@ -169,10 +177,16 @@ fn PostOffice.slot_of(self, handle: Handle) -> Size {
   @handles.get(handle) else fail ReleasedHandle {}
 }
 
-// Adds the endpoint to the worklist if this was its last holder.
+// Adds the endpoint to the worklist if this was its last holder, or to the suspects if the holders
+// that are left are all in transit.
 fn PostOffice.drop_holder(edit self, slot: Size) {
   @endpoints[slot].holders -= 1
-  if @endpoints[slot].holders == 0 { @worklist.push(slot) }
+  if @endpoints[slot].holders == 0 {
+    @acquit(slot)
+    @worklist.push(slot)
+  } else if @endpoints[slot].is_candidate() {
+    @suspect(slot)
+  }
 }
 
 // Drops an endpoint's unread letters, and leaves a notice for its partner if that's still open.

@@ -125,3 +125,82 @@ test "a refused send puts nothing in transit" {
   expect office.status(widow) is Status { holders: 1, in_transit: 0, .. }
   expect office.receive(inbox) == :empty
 }
+
+fn Collection.closed_numbers(self) -> List<Int> { @closed.map(id => Int(id)).sorted() }
+
+test "an endpoint that's queued on itself is collected, though its peer can send to it" {
+  var office = PostOffice<Text>.new()
+  (peer, lost) = office.open_channel()
+  office.hand_over(peer, "yourself", lost)
+  office.send(peer, "anyone there?")
+  expect office.receive(peer) == :empty
+  expect office.collect().closed_numbers() == [1]
+  expect office.receive(peer) == :partner_closed
+  expect office.collect().closed.is_empty()
+  expect office.receive(peer) == :empty
+}
+
+test "a loop survives while one of its endpoints is held, and no longer" {
+  var office = PostOffice<Text>.new()
+  (to_a, a) = office.open_channel()
+  (to_b, b) = office.open_channel()
+  office.send(to_b, "a", [a])
+  office.hand_over(to_a, "b", b)
+  expect office.collect().closed.is_empty()
+  office.release(a)
+  expect office.collect().closed_numbers() == [1, 3]
+  for peer in [to_a, to_b] {
+    expect office.receive(peer) == :partner_closed
+    expect office.receive(peer) == :empty
+  }
+}
+
+test "a loop survives at the end of a chain of queues, until the chain is dropped" {
+  var office = PostOffice<Text>.new()
+  (to_root, root) = office.open_channel()
+  (to_middle, middle) = office.open_channel()
+  (to_knot, knot) = office.open_channel()
+  office.send(to_knot, "yourself", [knot])
+  office.hand_over(to_middle, "knot", knot)
+  office.hand_over(to_root, "middle", middle)
+  expect office.collect().closed.is_empty()
+
+  var reader = copy office
+  expect reader.status(reader.unwrap(reader.unwrap(root))).id == EndpointId(5)
+
+  office.release(root)
+  expect office.collect().closed_numbers() == [5]
+}
+
+test "both ends of a channel can be stranded in each other's queues" {
+  var office = PostOffice<Text>.new()
+  (left, right) = office.open_channel()
+  office.send(left, "me", [left])
+  office.hand_over(right, "me", right)
+  office.release(left)
+  expect office.collect().closed_numbers() == [0, 1]
+  expect office.open_count == 0 and office.vacant_pairs == [0]
+}
+
+test "what's sent to a stranded queue goes with it, unless it's also held elsewhere" {
+  var office = PostOffice<Text>.new()
+  (peer, lost) = office.open_channel()
+  (kept, dragged) = office.open_channel()
+  office.hand_over(peer, "yourself", lost)
+  office.send(peer, "a copy", [kept])
+  office.hand_over(peer, "the only one", dragged)
+  expect office.collect().closed_numbers() == [1, 3]
+  expect office.status(kept) is Status { holders: 1, in_transit: 0, is_partner_open: false, .. }
+}
+
+test "a collection examines neither open endpoints nor those that it has already cleared" {
+  var office = PostOffice<Text>.new()
+  for _ in 0..5000 { _ = office.open_channel() }
+  (sender, _) = office.open_channel()
+  (first, second) = office.open_channel()
+  office.hand_over(sender, "waiting", first)
+  expect office.collect() == Collection { closed: [], examined: 1 }
+  office.hand_over(sender, "waiting too", second)
+  expect office.collect() == Collection { closed: [], examined: 1 }
+  expect office.collect() == Collection { closed: [], examined: 0 }
+}

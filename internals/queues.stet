@@ -4,6 +4,9 @@
 // The two ends of a chain of nodes. `last` means nothing while the queue is empty.
 pub type Queue { first: Size? = none, last: Size = 0 }
 
+// A position in a queue, for reading its items without removing them.
+pub type Cursor { at: Size? }
+
 // A node with no item is vacant, and its `next` is then the next vacant node.
 type Node<T: Owned> { item: T?, next: Size? }
 
@@ -12,6 +15,8 @@ pub type Pool<T: Owned> { nodes: List<Node<T>>, first_vacant: Size? }
 pub fn Queue.new() -> Queue { Queue {} }
 
 pub fn Queue.is_empty(self) -> Bool { @first is none }
+
+pub fn Queue.cursor(self) -> Cursor { Cursor { at: @first } }
 
 pub fn Pool.new() -> Pool<T> { Pool { nodes: [], first_vacant: none } }
 
@@ -31,14 +36,11 @@ pub fn Pool.pop(edit self, edit queue: Queue) -> T? {
   node.item.take() else panic("a node in a queue has an item")
 }
 
-// Visits a queue's items, oldest first.
-pub fn Pool.each(self, queue: Queue, visit: fn(T)) {
-  var next = queue.first
-  while next is some(at) {
-    node = @nodes[at]
-    visit(node.item else panic("a node in a queue has an item"))
-    next = node.next
-  }
+// Returns the item at a cursor, and moves the cursor on. The queue mustn't change in between.
+pub fn Pool.next<T: Owned + Copy>(self, edit cursor: Cursor) -> T? {
+  node = @nodes[try cursor.at]
+  cursor.at = node.next
+  node.item else panic("a node in a queue has an item")
 }
 
 fn Pool.claim_node(edit self) -> Size {

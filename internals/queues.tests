@@ -17,8 +17,8 @@ test "queues that share a pool behave like separate lists" (steps: List<Step>) {
     }
 
     for which, queue in queues {
-      var items = List<u8>()
-      pool.each(queue, item => items.push(item))
+      var items = List<u8>(), rest = queue.cursor()
+      while pool.next(edit rest) is some(item) { items.push(item) }
       expect items == model[which]
     }
 
