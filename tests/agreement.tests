@@ -1,0 +1,190 @@
+// Makes the same calls on the package and on the plain model, and compares every answer.
+
+import lostmail { Handle, PartnerClosed, PostOffice, ReleasedHandle }
+import random
+import ./model { Model }
+
+// A hold is a position in both `handles` and the model's `holds`.
+type Twins {
+  office: PostOffice<Int> = PostOffice.new(),
+  handles: List<Handle> = [],
+  model: Model = Model {},
+  sent_count: Int = 0,
+}
+
+fn Twins.open_channel(edit self) {
+  (first, second) = @office.open_channel()
+  @handles.extend([first, second])
+  @model.open_channel()
+}
+
+fn Twins.duplicate(edit self, hold: Int) {
+  @handles.push(@office.duplicate(@handles[hold]))
+  @model.holds.push(@model.holds[hold])
+}
+
+fn Twins.send(edit self, hold: Int, enclosed: [Int]) {
+  @sent_count += 1
+  handles = enclosed.map(each => @handles[each])
+  endpoints = enclosed.filter_map(each => @model.holds[each])
+  from = @endpoint(hold)
+  if endpoints.size < enclosed.size {
+    expect @office.send(@handles[hold], @sent_count, handles) fails ReleasedHandle {}
+  } else if not @model.is_partner_open(from) {
+    expect @office.send(@handles[hold], @sent_count, handles) fails PartnerClosed {}
+  } else {
+    @office.send(@handles[hold], @sent_count, handles)
+    @model.send(from, @sent_count, endpoints)
+  }
+}
+
+// Returns whether there was anything to receive.
+fn Twins.receive(edit self, hold: Int) -> ignorable Bool {
+  expected = @model.receive(@endpoint(hold))
+  match @office.receive(@handles[hold]) {
+    :empty => expect expected is none
+    :partner_closed => expect expected == :notice
+    :message(body, handles) => {
+      expect expected == :letter(body, handles.map(handle => Int(@office.status(handle).id)))
+      @handles.extend(handles)
+    }
+  }
+
+  expected is not none
+}
+
+fn Twins.release(edit self, hold: Int) {
+  @office.release(@handles[hold])
+  @model.release(hold)
+}
+
+fn Twins.collect(edit self) {
+  only_in_transit = @model.open().count(endpoint => @model.handle_count(endpoint) == 0)
+  collection = @office.collect()
+  expect collection.closed.map(id => Int(id)).sorted() == @model.collect()
+  expect collection.closed.size <= collection.examined <= only_in_transit
+}
+
+fn Twins.endpoint(self, hold: Int) -> Int { @model.holds[hold] else panic("the hold is in use") }
+
+fn Twins.holds_in_use(self) -> List<Int> {
+  List.filled_by(@handles.size, hold => Int(hold)).filter(hold => @model.holds[hold] is not none)
+}
+
+fn Twins.compare(self) {
+  expect @office.open_count == @model.open().size
+  for hold, handle in @handles {
+    endpoint = @model.holds[hold] else {
+      expect @office.status(handle) fails ReleasedHandle {}
+      continue
+    }
+
+    status = @office.status(handle)
+    expect Int(status.id) == endpoint and status.in_transit == @model.copy_count(endpoint)
+    expect status.holders == status.in_transit + @model.handle_count(endpoint)
+    expect status.is_partner_open == @model.is_partner_open(endpoint)
+  }
+}
+
+// Reads all that the survivors have, which has to lead to each of them. Then it lets go of them
+// all.
+fn Twins.finish(edit self) {
+  @collect()
+  var hold = 0
+  while hold < @handles.size {
+    while @model.holds[hold] is not none and @receive(hold) {}
+    hold += 1
+  }
+
+  @compare()
+  expect Set.of(@model.holds.filter_map(held => held)).size == @office.open_count
+  for each in @holds_in_use() { @release(each) }
+  expect @office.open_count == 0
+}
+
+// A number picks one of the holds in use. But `enclose_any` may pick one that was released.
+type Step =
+  | open
+  | duplicate(u8)
+  | send(u8, List<u8>)
+  | hand_over(u8, u8)
+  | enclose_any(u8, u8)
+  | receive(u8)
+  | release(u8)
+  | collect
+
+fn picked(holds: [Int], pick: u8) -> Int { holds[Int(pick) % holds.size] }
+
+fn Twins.run(edit self, step: Step) {
+  if @holds_in_use().is_empty() { @open_channel() }
+  holds = @holds_in_use()
+  match step {
+    :open => @open_channel()
+    :duplicate(pick) => @duplicate(picked(holds, pick))
+    :send(pick, picks) => @send(picked(holds, pick), picks.map(each => picked(holds, each)))
+    :hand_over(pick, parcel) => {
+      @send(picked(holds, pick), [picked(holds, parcel)])
+      @release(picked(holds, parcel))
+    }
+    :enclose_any(pick, parcel) => @send(picked(holds, pick), [Int(parcel) % @handles.size])
+    :receive(pick) => @receive(picked(holds, pick))
+    :release(pick) => @release(picked(holds, pick))
+    :collect => @collect()
+  }
+}
+
+test "any calls get the model's answers" (steps: List<Step>) {
+  var twins = Twins {}
+  for step in steps {
+    twins.run(step)
+    twins.compare()
+  }
+
+  twins.finish()
+}
+
+// Generated lists are too short to build deep tangles, or to reuse memory many times over.
+test "long runs get the model's answers" (seed: u32) {
+  var twins = Twins {}, rng = random.new(seed)
+  for _ in 0..3 {
+    for _ in 0..4 { twins.run(:open) }
+    for _ in 0..60 {
+      picks = List.filled_by(3, _ => u8(rng.below(256)))
+      twins.run(match rng.below(10) {
+        0..=3 => :send(picks[0], picks[1..=rng.below(2) + 1])
+        4 | 5 => :hand_over(picks[0], picks[1])
+        6 | 7 => :receive(picks[0])
+        8 => :release(picks[0])
+        else => :collect
+      })
+    }
+
+    twins.compare()
+  }
+
+  twins.finish()
+}
+
+test "every way to queue three endpoints on one another is collected as the model says" {
+  for links in 0..1 << 9 {
+    // Holds 0, 2 and 4 send to the endpoints of holds 1, 3 and 5.
+    var tangled = Twins {}
+    for _ in 0..3 { tangled.open_channel() }
+    for link in 0..9 {
+      if (links >> link) & 1 == 1 { tangled.send(link / 3 * 2, [link % 3 * 2 + 1]) }
+    }
+
+    // Between releases, either nothing is collected or everything is.
+    for release_count in 1..=3 {
+      for collects_early in [false, true] {
+        var twins = copy tangled
+        for released in 0..release_count {
+          if collects_early { twins.collect() }
+          twins.release(released * 2 + 1)
+        }
+
+        twins.finish()
+      }
+    }
+  }
+}

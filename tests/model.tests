@@ -1,0 +1,78 @@
+// A plain version of the spec. It keeps no counts, uses nothing of the package's, and finds the
+// survivors by having the programs read all the mail that they can get at.
+
+pub type Mail = letter(Int, List<Int>) | notice
+
+pub data ModelEndpoint { partner: Int, is_open: Bool = true, queue: List<Mail> = [] }
+
+// An endpoint's number is its position. `holds` has one entry for each handle that was ever issued,
+// which is none once that handle has been released.
+pub data Model { endpoints: List<ModelEndpoint> = [], holds: List<Int?> = [] }
+
+pub fn Model.open_channel(edit self) {
+  first = @endpoints.size
+  @endpoints.extend([ModelEndpoint { partner: first + 1 }, ModelEndpoint { partner: first }])
+  @holds.extend([some(first), some(first + 1)])
+}
+
+pub fn Model.is_partner_open(self, endpoint: Int) -> Bool {
+  @endpoints[@endpoints[endpoint].partner].is_open
+}
+
+pub fn Model.send(edit self, from: Int, body: Int, take enclosed: List<Int>) {
+  partner = @endpoints[from].partner
+  @endpoints[partner].queue.push(:letter(body, enclosed))
+}
+
+pub fn Model.receive(edit self, endpoint: Int) -> Mail? {
+  if @endpoints[endpoint].queue.is_empty() { return none }
+  mail = @endpoints[endpoint].queue.remove(0)
+  for enclosed in mail.enclosed() { @holds.push(enclosed) }
+  mail
+}
+
+pub fn Model.release(edit self, hold: Int) {
+  @holds[hold] = none
+  while @open().first_where(each => @handle_count(each) + @copy_count(each) == 0) is some(unheld) {
+    @close(unheld)
+  }
+}
+
+// Returns the endpoints that it closed, in order.
+pub fn Model.collect(edit self) -> List<Int> {
+  var trial = copy self, hold = 0
+  while hold < trial.holds.size {
+    if trial.holds[hold] is some(endpoint) {
+      while trial.receive(endpoint) is not none {}
+    }
+
+    hold += 1
+  }
+
+  stranded = @open().filter(endpoint => trial.handle_count(endpoint) == 0)
+  for endpoint in stranded { @close(endpoint) }
+  stranded
+}
+
+pub fn Model.open(self) -> List<Int> {
+  List.filled_by(@endpoints.size, number => Int(number)).filter(each => @endpoints[each].is_open)
+}
+
+pub fn Model.handle_count(self, endpoint: Int) -> Int { @holds.count(hold => hold == endpoint) }
+
+pub fn Model.copy_count(self, endpoint: Int) -> Int {
+  @endpoints.sum(each => each.queue.sum(mail => mail.enclosed().count(sent => sent == endpoint)))
+}
+
+fn Model.close(edit self, endpoint: Int) {
+  partner = @endpoints[endpoint].partner
+  @endpoints[endpoint] = ModelEndpoint { partner, is_open: false }
+  if @endpoints[partner].is_open { @endpoints[partner].queue.push(:notice) }
+}
+
+fn Mail.enclosed(self) -> List<Int> {
+  match self {
+    :letter(_, enclosed) => enclosed
+    :notice => []
+  }
+}
