@@ -204,3 +204,32 @@ test "a collection examines neither open endpoints nor those that it has already
   expect office.collect() == Collection { closed: [], examined: 1 }
   expect office.collect() == Collection { closed: [], examined: 0 }
 }
+
+// This doesn't rely on the collector's own count of what it examined.
+test "a collection never looks at an endpoint that isn't in transit" {
+  var office = PostOffice<Text>.new()
+  for _ in 0..5000 { _ = office.open_channel() }
+  (peer, lost) = office.open_channel()
+  (sender, _) = office.open_channel()
+  (to_waiting, waiting) = office.open_channel()
+  office.hand_over(peer, "yourself", lost)
+  office.hand_over(to_waiting, "yourself", office.duplicate(waiting))
+  office.hand_over(sender, "yours", waiting)
+
+  // The rest are made to look like candidates, with queues that panic if they are read.
+  for edit endpoint in office.endpoints {
+    if endpoint.in_transit > 0 { continue }
+    endpoint.in_transit = endpoint.holders
+    endpoint.enclosures = queue_outside(pool_size: 10)
+  }
+
+  expect office.collect() == Collection { closed: [EndpointId(10_001)], examined: 2 }
+}
+
+// Returns a queue whose first node is past the end of any pool of up to that many nodes.
+fn queue_outside(pool_size: Size) -> Queue {
+  var pool = Pool<Size>.new(), queue = Queue()
+  for item in 0..=pool_size { pool.push(edit queue, item) }
+  for _ in 0..pool_size { _ = pool.pop(edit queue) }
+  queue
+}
