@@ -69,6 +69,16 @@ pub type PostOffice<Body: Owned> {
   // This is empty between calls, and is only kept for its memory.
   worklist: List<Size>,
 }
+  // A released handle never works again.
+  claim every pub method {
+    every released: Handle {
+      if (old self).was_released(released) { @was_released(released) and not @is_held(released) }
+    }
+  }
+
+pub spec fn PostOffice.is_held(self, handle: Handle) -> Bool { @handles.get(handle) is not none }
+
+pub spec fn PostOffice.was_released(self, handle: Handle) -> Bool { @handles.has_expired(handle) }
 
 fn partner_of(slot: Size) -> Size { slot ^ 1 }
 
@@ -105,6 +115,9 @@ pub fn PostOffice.open_channel(edit self) -> (Handle, Handle) {
 
 // Returns another hold on the same endpoint, which has to be released too.
 pub fn PostOffice.duplicate(edit self, handle: Handle) -> Handle fails ReleasedHandle {
+  claim fails == not (old self).is_held(handle)
+  claim if fails { identical(self, old self) }
+
   slot = @slot_of(handle)
   @endpoints[slot].holders += 1
   @handles.add(slot)
@@ -114,6 +127,12 @@ pub fn PostOffice.duplicate(edit self, handle: Handle) -> Handle fails ReleasedH
 // sender keeps its own handles, so to hand an endpoint over, release it afterward.
 pub fn PostOffice.send(edit self, handle: Handle, take body: Body, enclosed: [Handle] = [])
     fails PartnerClosed | ReleasedHandle {
+  claim succeeds
+    == (old @is_held(handle)
+      and enclosed.all(each => (old self).is_held(each))
+      and (old self).status(handle).is_partner_open)
+  claim if fails { identical(self, old self) }
+
   slot = @slot_of(handle)
   for each in enclosed { _ = @slot_of(each) }
   if @endpoints[slot].state is not :connected { fail PartnerClosed {} }
@@ -131,6 +150,9 @@ pub fn PostOffice.send(edit self, handle: Handle, take body: Body, enclosed: [Ha
 // Takes the oldest unread message, and never waits. If the partner has closed, its last message is
 // followed by one :partner_closed, and after that the queue stays empty.
 pub fn PostOffice.receive(edit self, handle: Handle) -> Delivery<Body> fails ReleasedHandle {
+  claim fails == not (old self).is_held(handle)
+  claim if fails { identical(self, old self) }
+
   slot = @slot_of(handle)
   letter = @letters.pop(edit @endpoints[slot].letters) else {
     if @endpoints[slot].state is not :notice_waiting { return :empty }
@@ -154,6 +176,10 @@ pub fn PostOffice.receive(edit self, handle: Handle) -> Delivery<Body> fails Rel
 // Gives up a hold. If it was the endpoint's last holder, the endpoint closes at once, and so does
 // any endpoint whose last holder was in the messages that this drops.
 pub fn PostOffice.release(edit self, handle: Handle) fails ReleasedHandle {
+  claim fails == not (old self).is_held(handle)
+  claim if fails { identical(self, old self) }
+  claim if succeeds { @was_released(handle) and not @is_held(handle) }
+
   slot = @handles.remove(handle) else fail ReleasedHandle {}
   @drop_holder(slot)
 
@@ -169,6 +195,8 @@ pub fn PostOffice.release(edit self, handle: Handle) fails ReleasedHandle {
 }
 
 pub fn PostOffice.status(self, handle: Handle) -> Status fails ReleasedHandle {
+  claim fails == not @is_held(handle)
+
   Endpoint { id, holders, in_transit, state, .. } = @endpoints[@slot_of(handle)]
   Status { id, holders, in_transit, is_partner_open: state is :connected }
 }

@@ -13,6 +13,8 @@ pub fn Table.new() -> Table { Table { slots: [], vacant: [] } }
 
 // Returns a handle that this table has never returned before.
 pub fn Table.add(edit self, endpoint: Size) -> Handle {
+  claim @get(result) == endpoint
+
   if @vacant.pop() is some(slot) {
     @slots[slot].endpoint = endpoint
     return Handle { slot, generation: @slots[slot].generation }
@@ -29,8 +31,16 @@ pub fn Table.get(self, handle: Handle) -> Size? {
 
 // Returns the endpoint that the handle held, or none if it had already been removed.
 pub fn Table.remove(edit self, handle: Handle) -> Size? {
+  claim result == (old self).get(handle)
+  claim if result is none { identical(self, old self) } else { @has_expired(handle) }
+
   endpoint = try @get(handle)
   @slots[handle.slot] = Slot { generation: handle.generation + 1, endpoint: none }
   @vacant.push(handle.slot)
   endpoint
+}
+
+// Whether a handle's slot has moved on to a later generation.
+pub spec fn Table.has_expired(self, handle: Handle) -> Bool {
+  handle.slot < @slots.size and handle.generation < @slots[handle.slot].generation
 }
