@@ -2,3 +2,80 @@
 
 Simulated message channels whose endpoints can travel inside messages, with a collector for the
 endpoints that get stranded in one another's unread queues.
+
+An endpoint closes as soon as its last holder is gone. But one that's queued on itself, or in a loop
+of queues, always has a holder, though nobody can ever read it. `collect` finds and closes those. An
+endpoint survives if a program could obtain it by receiving, however many steps that takes. Being
+able to send to a queue keeps nothing in it alive.
+
+## Using it
+Add this folder to your project with `stet add PATH/TO/FOLDER local/lostmail`, and then:
+
+```stet
+import local/lostmail { PostOffice }
+
+fn main() {
+  var office = PostOffice<Text>.new()  // A message's body can be of any type.
+  (peer, lost) = office.open_channel()
+
+  office.send(peer, "your own endpoint", [lost])  // This puts a copy of lost in its own queue.
+  office.release(lost)                            // Now nobody can read that queue.
+
+  Console.print("closed {office.collect().closed.size}")  // closed 1
+  if office.receive(peer) is :partner_closed { Console.print("the peer was told") }
+}
+```
+
+A `Handle` is one program's hold on an endpoint. When a program exits, release its handles.
+
+| Call | What it does |
+|-|-|
+| `open_channel()` | Returns a handle to each end of a new channel. |
+| `send(handle, body, enclosed = [])` | Queues a message on the other end, with a copy of each enclosed endpoint. The sender keeps its handles. Fails with `PartnerClosed` if the other end has closed. |
+| `receive(handle)` | Returns `:message(body, handles)`, `:empty`, or once, after the partner's last message, `:partner_closed`. The handles are new, and yours to release. It never waits. |
+| `duplicate(handle)` | Returns another hold on the same endpoint. |
+| `release(handle)` | Gives up a hold. An endpoint with no holders left closes, and its unread messages are dropped. |
+| `collect()` | Closes the stranded endpoints. Returns their ids, and how many endpoints it examined. |
+| `status(handle)` | Returns the endpoint's id, its total holders, its copies in transit, and whether its partner is open. |
+| `open_count` | The number of open endpoints. |
+
+A call that's given a released handle fails with `ReleasedHandle`. Use a handle only with the office
+that it came from, since nothing checks that. Only `enclosed` puts an endpoint in transit, and a
+handle inside a body still counts as held by a program.
+
+demo/main.stet is a program that simulates a small desktop in which two windows strand each other.
+
+## How it collects
+If an endpoint's holders equal its copies in transit, no program holds it. When such an endpoint
+loses a holder, it becomes a suspect. A collection follows the suspects' queues to others like them,
+and counts the copies that it passes. An endpoint with a copy that wasn't counted can be received
+from outside the group, so it survives, along with all that its queue leads to. The rest are closed.
+
+So a collection's time depends only on those endpoints and their queues, and it takes next to none
+if nothing has been released since the last one. The other calls take amortized constant time for
+each message and endpoint that they move or drop. Memory is reused, but never shrinks.
+
+test/scale.stet printed these times on one core of a development machine, and peaked at 280 MB:
+
+| Job | Time |
+|-|-|
+| Build, strand and collect a loop of 10, with or without a million other endpoints open | 0.5 µs |
+| Collect a loop of a million endpoints | 25 ms |
+| Send and receive a message | 12 ns |
+| Send, receive and release an endpoint | 32 ns |
+
+## What's proved and what's tested
+**Proved,** for calls that return (the proofs are checked with Int and Text as the body):
+- A released handle never works again, whatever is called later.
+- A refused call changes nothing.
+- A call is refused exactly when `status` would refuse one of its handles, or when it's a send and
+  `status` says that the partner has closed.
+
+**Only tested:**
+- Which endpoints survive and which close, that each peer gets one notice, the order and contents of
+  messages, and the counts. These are compared with a plain model, which finds the survivors by
+  reading all the mail, on generated calls and on every way to queue three endpoints on one another.
+- That a handle works until it's released, and that `status` gives the right answers.
+- That collection examines only endpoints in transit. One test booby-traps 10,000 others, and
+  another times it among a million.
+- That no call panics. Indexes and counts are checked at run time.
