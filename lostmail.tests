@@ -193,6 +193,57 @@ test "what's sent to a stranded queue goes with it, unless it's also held elsewh
   expect office.status(kept) is Status { holders: 1, in_transit: 0, is_partner_open: false, .. }
 }
 
+port Shredder {
+  shred(subject: Int)
+}
+
+// A body that reports when it's dropped.
+unique type Tracked { subject: Int } cleanup Shredder.shred(subject)
+
+type FakeShredder { subjects: List<Int> = [] }
+
+FakeShredder is Shredder {
+  fn shred(edit self, subject: Int) { @subjects.push(subject) }
+}
+
+test "an endpoint's unread messages are dropped as it closes" with Shredder = FakeShredder {} {
+  var office = PostOffice<Tracked>.new()
+  (sender, inbox) = office.open_channel()
+  (to_nested, nested) = office.open_channel()
+  (to_lost, lost) = office.open_channel()
+  office.send(inbox, Tracked { subject: 0 })
+  office.send(sender, Tracked { subject: 1 })
+  office.hand_over(sender, Tracked { subject: 2 }, nested)
+  office.send(to_nested, Tracked { subject: 3 })
+  office.hand_over(to_lost, Tracked { subject: 4 }, lost)
+  office.send(to_lost, Tracked { subject: 5 })
+  expect Shredder.subjects.is_empty()
+
+  office.release(inbox)
+  expect Shredder.subjects.sorted() == [1, 2, 3]
+  office.collect()
+  expect Shredder.subjects.sorted() == [1, 2, 3, 4, 5]
+  expect office.receive(sender) is :message(body, []) and body.subject == 0
+}
+
+test "memory is reused, whether a message is read, dropped by a release or collected" {
+  var office = PostOffice<Text>.new()
+  for _ in 0..20 {
+    (sender, inbox) = office.open_channel()
+    (peer, lost) = office.open_channel()
+    office.send(sender, "read", [peer])
+    office.release(office.unwrap(inbox))
+    office.send(sender, "dropped", [peer, lost])
+    office.hand_over(peer, "collected", lost)
+    for handle in [inbox, sender, peer] { office.release(handle) }
+    expect office.collect().closed.size == 1
+
+    // Each is the most that one round needs at a time.
+    expect office.endpoints.size == 4 and office.handles.capacity() == 5
+    expect office.letters.capacity() == 2 and office.enclosures.capacity() == 3
+  }
+}
+
 test "a collection examines neither open endpoints nor those that it has already cleared" {
   var office = PostOffice<Text>.new()
   for _ in 0..5000 { _ = office.open_channel() }

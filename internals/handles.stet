@@ -11,6 +11,9 @@ pub type Table { slots: List<Slot>, vacant: List<Size> }
 
 pub fn Table.new() -> Table { Table { slots: [], vacant: [] } }
 
+// How many handles the table can hold before it has to grow.
+pub fn Table.capacity(self) -> Size { @slots.size }
+
 // Returns a handle that this table has never returned before.
 pub fn Table.add(edit self, endpoint: Size) -> Handle {
   claim @get(result) == endpoint

@@ -20,6 +20,9 @@ pub fn Queue.cursor(self) -> Cursor { Cursor { at: @first } }
 
 pub fn Pool.new() -> Pool<T> { Pool { nodes: [], first_vacant: none } }
 
+// How many items the pool can hold before it has to grow.
+pub fn Pool.capacity(self) -> Size { @nodes.size }
+
 pub fn Pool.push(edit self, edit queue: Queue, take item: T) {
   at = @claim_node()
   @nodes[at] = Node { item, next: none }
