@@ -8,8 +8,16 @@ pub Handle is Equal
 type Slot { generation: Int, endpoint: Size? }
 
 pub type Table { slots: List<Slot>, vacant: List<Size> }
+  // The vacant list has each empty slot once, and nothing else.
+  claim every slot in @vacant { slot < @slots.size }
+  claim every at, slot in @slots { @vacant.count_of(at) == Int(slot.endpoint is none) }
 
-pub fn Table.new() -> Table { Table { slots: [], vacant: [] } }
+pub fn Table.new() -> Table {
+  claim every handle: Handle { result.get(handle) is none }
+  claim every endpoint: Size { result.count_for(endpoint) == 0 }
+
+  Table { slots: [], vacant: [] }
+}
 
 // How many handles the table can hold before it has to grow.
 pub fn Table.capacity(self) -> Size { @slots.size }
@@ -17,6 +25,18 @@ pub fn Table.capacity(self) -> Size { @slots.size }
 // Returns a handle that this table has never returned before.
 pub fn Table.add(edit self, endpoint: Size) -> Handle {
   claim @get(result) == endpoint
+  claim (old self).get(result) is none and not (old self).has_expired(result)
+  claim every other: Handle { other == result or @get(other) == (old self).get(other) }
+  claim every other: Handle {
+    if (old self).has_expired(other) { @has_expired(other) }
+  }
+
+  claim every each: Size {
+    @count_for(each) == (old self).count_for(each) + Int(each == endpoint)
+  }
+
+  // It only grows when it's full.
+  claim @capacity() == (old self).capacity() or (old self).is_full()
 
   if @vacant.pop() is some(slot) {
     @slots[slot].endpoint = endpoint
@@ -36,6 +56,14 @@ pub fn Table.get(self, handle: Handle) -> Size? {
 pub fn Table.remove(edit self, handle: Handle) -> Size? {
   claim result == (old self).get(handle)
   claim if result is none { identical(self, old self) } else { @has_expired(handle) }
+  claim every other: Handle { other == handle or @get(other) == (old self).get(other) }
+  claim every other: Handle {
+    if (old self).has_expired(other) { @has_expired(other) }
+  }
+
+  claim every each: Size {
+    @count_for(each) == (old self).count_for(each) - Int(result == each)
+  }
 
   endpoint = try @get(handle)
   @slots[handle.slot] = Slot { generation: handle.generation + 1, endpoint: none }
@@ -46,4 +74,21 @@ pub fn Table.remove(edit self, handle: Handle) -> Size? {
 // Whether a handle's slot has moved on to a later generation.
 pub spec fn Table.has_expired(self, handle: Handle) -> Bool {
   handle.slot < @slots.size and handle.generation < @slots[handle.slot].generation
+}
+
+pub spec fn Table.is_full(self) -> Bool {
+  every slot in @slots { slot.endpoint is not none }
+}
+
+// How many handles hold an endpoint.
+pub spec fn Table.count_for(self, endpoint: Int) -> Int {
+  @slots.count(slot => slot.endpoint is some(held) and held == endpoint)
+}
+
+pub proof fn counts_its_handles(table: Table, endpoint: Size) {
+  claim (table.count_for(endpoint) > 0) == any handle: Handle { table.get(handle) == endpoint }
+
+  if table.slots.find_where(slot => slot.endpoint == endpoint) is some(slot) {
+    prove table.get(Handle { slot, generation: table.slots[slot].generation }) == endpoint
+  }
 }
