@@ -21,8 +21,7 @@ pub data Collection {
 // `copies_inside` counts its copies in the queues of suspects, and is 0 between collections.
 type Suspect { slot: Size, copies_inside: Size = 0 }
 
-// Closes every endpoint that no program could obtain, however many messages it received.
-pub fn PostOffice.collect(edit self) -> ignorable Collection {
+fn Network.collect(edit self) -> Collection {
   @gather_suspects()
   examined = @suspects.size
   @acquit_obtainable()
@@ -32,7 +31,7 @@ pub fn PostOffice.collect(edit self) -> ignorable Collection {
 fn Endpoint.is_candidate(self) -> Bool { @in_transit > 0 and @holders == @in_transit }
 
 // Adds every candidate that a suspect's queue leads to, and counts the copies in those queues.
-fn PostOffice.gather_suspects(edit self) {
+fn Network.gather_suspects(edit self) {
   var searched = 0
   while searched < @suspects.size {
     var rest = @endpoints[@suspects[searched].slot].enclosures.cursor()
@@ -50,7 +49,7 @@ fn PostOffice.gather_suspects(edit self) {
 // Leaves only the stranded suspects. Every stranded endpoint has been gathered, so a copy that
 // wasn't counted is in a survivor's queue. A program can obtain that copy, and then all that's in
 // its queue, and so on.
-fn PostOffice.acquit_obtainable(edit self) {
+fn Network.acquit_obtainable(edit self) {
   for suspect in @suspects {
     if suspect.copies_inside < @endpoints[suspect.slot].in_transit { @worklist.push(suspect.slot) }
   }
@@ -62,16 +61,13 @@ fn PostOffice.acquit_obtainable(edit self) {
   }
 }
 
-fn PostOffice.close_suspects(edit self) -> List<EndpointId> {
+fn Network.close_suspects(edit self) -> List<EndpointId> {
   var closed = List<EndpointId>()
   while @suspects.pop() is some(Suspect { slot, .. }) {
-    // This strands nothing more, since no survivor depends on a copy in a stranded queue.
-    while @enclosures.pop(edit @endpoints[slot].enclosures) is some(enclosed) {
-      @endpoints[enclosed].in_transit -= 1
-      @endpoints[enclosed].holders -= 1
-    }
-
     @endpoints[slot].suspect_position = none
+
+    // This strands nothing more, since no survivor depends on a copy in a stranded queue.
+    while @take_enclosure(slot) is some(enclosed) { @endpoints[enclosed].holders -= 1 }
     closed.push(@endpoints[slot].id)
     @close(slot)
   }
@@ -80,7 +76,7 @@ fn PostOffice.close_suspects(edit self) -> List<EndpointId> {
 }
 
 // Makes a candidate a suspect unless it's one already, and returns its position among them.
-fn PostOffice.suspect(edit self, slot: Size) -> ignorable Size {
+fn Network.suspect(edit self, slot: Size) -> ignorable Size {
   require @endpoints[slot].is_candidate()
 
   if @endpoints[slot].suspect_position is some(position) { return position }
@@ -90,7 +86,7 @@ fn PostOffice.suspect(edit self, slot: Size) -> ignorable Size {
 }
 
 // Takes an endpoint off the list of suspects, and returns whether it was on it.
-fn PostOffice.acquit(edit self, slot: Size) -> ignorable Bool {
+fn Network.acquit(edit self, slot: Size) -> ignorable Bool {
   position = @endpoints[slot].suspect_position.take() else return false
   _ = @suspects.swap_remove(position)
   if @suspects.get(position) is some(moved) { @endpoints[moved.slot].suspect_position = position }

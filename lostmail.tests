@@ -42,7 +42,7 @@ test "a new channel inherits nothing from the one whose memory it reuses" {
   office.release(left)
   office.release(right)
   (new_left, new_right) = office.open_channel()
-  expect office.endpoints.size == 2
+  expect office.network.endpoints.size == 2
   expect office.status(new_left).id == EndpointId(2)
   expect office.receive(new_right) == :empty
   for released in [left, right] {
@@ -179,7 +179,7 @@ test "both ends of a channel can be stranded in each other's queues" {
   office.hand_over(right, "me", right)
   office.release(left)
   expect office.collect().closed_numbers() == [0, 1]
-  expect office.open_count == 0 and office.vacant_pairs == [0]
+  expect office.open_count == 0 and office.network.vacant_pairs == [0]
 }
 
 test "what's sent to a stranded queue goes with it, unless it's also held elsewhere" {
@@ -239,8 +239,8 @@ test "memory is reused, whether a message is read, dropped by a release or colle
     expect office.collect().closed.size == 1
 
     // Each is the most that one round needs at a time.
-    expect office.endpoints.size == 4 and office.handles.capacity() == 5
-    expect office.letters.capacity() == 2 and office.enclosures.capacity() == 3
+    expect office.network.endpoints.size == 4 and office.handles.capacity() == 5
+    expect office.network.letters.capacity() == 2 and office.network.enclosures.capacity() == 3
   }
 }
 
@@ -268,7 +268,7 @@ test "a collection never looks at an endpoint that isn't in transit" {
   office.hand_over(sender, "yours", waiting)
 
   // The rest are made to look like candidates, with queues that panic if they are read.
-  for edit endpoint in office.endpoints {
+  for edit endpoint in office.network.endpoints {
     if endpoint.in_transit > 0 { continue }
     endpoint.in_transit = endpoint.holders
     endpoint.enclosures = queue_outside(pool_size: 10)
