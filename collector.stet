@@ -30,11 +30,16 @@ fn Network.collect(edit self) -> Collection {
 
 fn Endpoint.is_candidate(self) -> Bool { @in_transit > 0 and @holders == @in_transit }
 
+// Starts to read the copies in an endpoint's queue.
+fn Network.search(self, slot: Size) -> Cursor {
+  @enclosures.cursor(@endpoints[slot].enclosures, slot)
+}
+
 // Adds every candidate that a suspect's queue leads to, and counts the copies in those queues.
 fn Network.gather_suspects(edit self) {
   var searched = 0
   while searched < @suspects.size {
-    var rest = @endpoints[@suspects[searched].slot].enclosures.cursor()
+    var rest = @search(@suspects[searched].slot)
     while @enclosures.next(edit rest) is some(enclosed) {
       if @endpoints[enclosed].is_candidate() {
         position = @suspect(enclosed)
@@ -56,7 +61,7 @@ fn Network.acquit_obtainable(edit self) {
 
   while @worklist.pop() is some(obtainable) {
     if not @acquit(obtainable) { continue }
-    var rest = @endpoints[obtainable].enclosures.cursor()
+    var rest = @search(obtainable)
     while @enclosures.next(edit rest) is some(enclosed) { @worklist.push(enclosed) }
   }
 }
@@ -77,7 +82,17 @@ fn Network.close_suspects(edit self) -> List<EndpointId> {
 
 // Makes a candidate a suspect unless it's one already, and returns its position among them.
 fn Network.suspect(edit self, slot: Size) -> ignorable Size {
-  require @endpoints[slot].is_candidate()
+  proved require slot < @endpoints.size and @endpoints[slot].is_candidate()
+  claim @endpoints == (old @endpoints).with_item_at(slot, Endpoint {
+    ..old @endpoints[slot],
+    suspect_position: result,
+  })
+
+  claim if (old self).is_suspect(slot) {
+    identical(self, old self)
+  } else {
+    @suspects == old @suspects + [Suspect { slot }]
+  }
 
   if @endpoints[slot].suspect_position is some(position) { return position }
   @endpoints[slot].suspect_position = @suspects.size
@@ -87,6 +102,15 @@ fn Network.suspect(edit self, slot: Size) -> ignorable Size {
 
 // Takes an endpoint off the list of suspects, and returns whether it was on it.
 fn Network.acquit(edit self, slot: Size) -> ignorable Bool {
+  proved require slot < @endpoints.size
+  claim result == (old self).is_suspect(slot) and @suspects.size == old @suspects.size - Int(result)
+  claim @keeps_states(old self) and @keeps_counts(old self)
+  claim every each in 0..@endpoints.size {
+    @is_suspect(each) == ((old self).is_suspect(each) and each != slot)
+  }
+
+  claim if (old self).has_no_tallies() { @has_no_tallies() }
+
   position = @endpoints[slot].suspect_position.take() else return false
   _ = @suspects.swap_remove(position)
   if @suspects.get(position) is some(moved) { @endpoints[moved.slot].suspect_position = position }

@@ -3,10 +3,10 @@
 
 pub module
 
-part collector, network
+part collector, network, proofs/terms
 
 import ./internals/handles
-import ./internals/queues { Pool, Queue }
+import ./internals/queues { Cursor, Pool, Queue }
 
 // One program's hold on an endpoint. Use it only with the PostOffice that it came from.
 pub type Handle = handles.Handle

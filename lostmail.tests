@@ -280,7 +280,8 @@ test "a collection never looks at an endpoint that isn't in transit" {
 // Returns a queue whose first node is past the end of any pool of up to that many nodes.
 fn queue_outside(pool_size: Size) -> Queue {
   var pool = Pool<Size>.new(), queue = Queue()
-  for item in 0..=pool_size { pool.push(edit queue, item) }
-  for _ in 0..pool_size { _ = pool.pop(edit queue) }
+  pool.add_queue()
+  for item in 0..=pool_size { pool.push(edit queue, 0, item) }
+  for _ in 0..pool_size { _ = pool.pop(edit queue, 0) }
   queue
 }

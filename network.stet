@@ -37,14 +37,71 @@ type Network<Body: Owned> {
   // This is empty between calls, and is only kept for its memory.
   worklist: List<Size> = [],
 }
+  // Each endpoint has a queue in each pool, whose number is its slot.
+  claim @endpoints.size % 2 == 0
+  claim @letters.items.size == @endpoints.size and @enclosures.items.size == @endpoints.size
+  claim every slot, endpoint in @endpoints {
+    @letters.has_queue(slot, endpoint.letters) and @enclosures.has_queue(slot, endpoint.enclosures)
+  }
+
+  // Every copy in a queue is counted, as a holder and as being in transit.
+  claim every queue in @enclosures.items {
+    every enclosed in queue { enclosed < @endpoints.size }
+  }
+
+  claim every slot, endpoint in @endpoints {
+    endpoint.in_transit == copies(@enclosures.items, slot)
+      and endpoint.in_transit <= endpoint.holders
+  }
+
+  // A closed endpoint has no mail, and an open one is connected for as long as its partner is open.
+  claim every slot, endpoint in @endpoints {
+    if endpoint.state is :closed {
+      @letters.items[slot].size == 0 and @enclosures.items[slot].size == 0
+    } else {
+      (endpoint.state is :connected) == (@endpoints[partner(slot)].state is not :closed)
+    }
+  }
+
+  // A pair of slots is listed as vacant, once, when both of its endpoints have closed.
+  claim every slot in @vacant_pairs { slot < @endpoints.size }
+  claim every slot, endpoint in @endpoints {
+    @vacant_pairs.count_of(slot)
+      == Int(slot % 2 == 0 and endpoint.state is :closed and @endpoints[slot + 1].state is :closed)
+  }
+
+  // The suspects and their endpoints point to each other.
+  claim every position, suspect in @suspects {
+    suspect.slot < @endpoints.size and @endpoints[suspect.slot].suspect_position == position
+  }
+
+  claim every slot, endpoint in @endpoints {
+    if endpoint.suspect_position is some(position) {
+      position < @suspects.size and @suspects[position].slot == slot
+    }
+  }
 
 fn Network.new() -> Network<Body> { Network { letters: Pool.new(), enclosures: Pool.new() } }
 
-fn partner_of(slot: Size) -> Size { slot ^ 1 }
+fn partner_of(slot: Size) -> Size {
+  claim result == partner(slot)
+
+  slot ^ 1
+}
 
 // Opens both ends of a channel, with one handle each, and returns the first one's slot.
 fn Network.open_pair(edit self, first: EndpointId, second: EndpointId) -> Size {
+  proved require every endpoint in @endpoints {
+    endpoint.state is not :closed or (endpoint.holders == 0 and endpoint.suspect_position is none)
+  }
+
+  claim result % 2 == 0 and result < @endpoints.size
+  claim not (old self).is_open(result) and not (old self).is_open(result + 1)
+  claim @endpoints[result] == Endpoint { id: first }
+    and @endpoints[result + 1] == Endpoint { id: second }
+
   if @vacant_pairs.pop() is some(slot) {
+    prove (old @vacant_pairs).count_of(slot) > 0
     @endpoints[slot] = Endpoint { id: first }
     @endpoints[slot + 1] = Endpoint { id: second }
     return slot
@@ -52,24 +109,53 @@ fn Network.open_pair(edit self, first: EndpointId, second: EndpointId) -> Size {
 
   @endpoints.push(Endpoint { id: first })
   @endpoints.push(Endpoint { id: second })
+  @letters.add_queue()
+  @letters.add_queue()
+  @enclosures.add_queue()
+  @enclosures.add_queue()
   @endpoints.size - 2
 }
 
-fn Network.add_handle(edit self, slot: Size) { @endpoints[slot].holders += 1 }
+fn Network.add_handle(edit self, slot: Size) {
+  proved require slot < @endpoints.size
+  claim @keeps_states(old self)
+    and @keeps_suspects(old self)
+    and @adds(old self, slot, holders: 1, in_transit: 0)
+
+  @endpoints[slot].holders += 1
+}
 
 fn Network.post(edit self, to: Size, take letter: Letter<Body>) {
-  @letters.push(edit @endpoints[to].letters, letter)
+  proved require @is_open(to)
+  claim identical(
+    @letters.items,
+    (old @letters.items).with_item_at(to, old @letters.items[to] + [letter]),
+  )
+  claim @keeps_states(old self) and @keeps_suspects(old self) and @keeps_counts(old self)
+
+  @letters.push(edit @endpoints[to].letters, to, letter)
 }
 
 // Queues a copy of `sent` on `to`.
 fn Network.enclose(edit self, to: Size, sent: Size) {
+  proved require @is_open(to) and sent < @endpoints.size
+  claim @enclosures.items
+    == (old @enclosures.items).with_item_at(to, old @enclosures.items[to] + [sent])
+  claim @keeps_states(old self) and @keeps_suspects(old self)
+  claim @adds(old self, sent, holders: 1, in_transit: 1)
+
   @endpoints[sent].holders += 1
   @endpoints[sent].in_transit += 1
-  @enclosures.push(edit @endpoints[to].enclosures, sent)
+  @enclosures.push(edit @endpoints[to].enclosures, to, sent)
 }
 
 fn Network.take_letter(edit self, slot: Size) -> Letter<Body>? {
-  @letters.pop(edit @endpoints[slot].letters)
+  proved require slot < @endpoints.size
+  claim identical(result, (old @letters.items[slot]).first())
+  claim identical(@letters.items, without_first(old @letters.items, slot))
+  claim @keeps_states(old self) and @keeps_suspects(old self) and @keeps_counts(old self)
+
+  @letters.pop(edit @endpoints[slot].letters, slot)
 }
 
 // Returns whether a notice was waiting.
@@ -81,7 +167,17 @@ fn Network.take_notice(edit self, slot: Size) -> Bool {
 
 // Takes the oldest copy out of a queue. It stays a holder, and so now counts as a handle.
 fn Network.take_enclosure(edit self, slot: Size) -> Size? {
-  enclosed = try @enclosures.pop(edit @endpoints[slot].enclosures)
+  proved require slot < @endpoints.size
+  claim result == (old @enclosures.items[slot]).first()
+  claim @enclosures.items == without_first(old @enclosures.items, slot)
+  claim @keeps_states(old self) and @keeps_suspects(old self)
+  claim if result is some(enclosed) {
+    @adds(old self, enclosed, holders: 0, in_transit: -1)
+  } else {
+    identical(self, old self)
+  }
+
+  enclosed = try @enclosures.pop(edit @endpoints[slot].enclosures, slot)
   @endpoints[enclosed].in_transit -= 1
   enclosed
 }
@@ -104,6 +200,8 @@ fn Network.drop_handle(edit self, slot: Size) -> Size {
 // Adds the endpoint to the worklist if this was its last holder, or to the suspects if the holders
 // that are left are all in transit.
 fn Network.drop_holder(edit self, slot: Size) {
+  proved require @handle_count(slot) > 0
+
   @endpoints[slot].holders -= 1
   if @endpoints[slot].holders == 0 {
     @acquit(slot)
@@ -115,9 +213,23 @@ fn Network.drop_holder(edit self, slot: Size) {
 
 // Drops an endpoint's unread letters, and leaves a notice for its partner if that's still open.
 fn Network.close(edit self, slot: Size) {
-  require @endpoints[slot].state is not :closed, @endpoints[slot].enclosures.is_empty()
+  proved require @is_open(slot) and @enclosures.items[slot].size == 0
+  claim not @is_open(slot) and @only_closes(old self)
+  claim every other in 0..@endpoints.size {
+    other == slot or @is_open(other) == (old self).is_open(other)
+  }
 
-  while @take_letter(slot) is not none {}
+  claim @keeps_suspects(old self) and @keeps_counts(old self)
+
+  while @take_letter(slot) is not none {
+    invariant @keeps_states(old self) and @keeps_suspects(old self) and @keeps_counts(old self)
+    invariant every other in 0..@endpoints.size {
+      other == slot or identical(@letters.items[other], old @letters.items[other])
+    }
+
+    decreases @letters.items[slot].size
+  }
+
   if replace(edit @endpoints[slot].state, :closed) is :connected {
     @endpoints[partner_of(slot)].state = :notice_waiting
   } else {

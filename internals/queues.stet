@@ -1,57 +1,173 @@
 // First-in, first-out queues that share one pool of nodes. An empty queue owns no memory, and a
 // steady flow of items needs no allocation, however many queues come and go.
+//
+// The claims describe each queue as a plain list, `items[number]`. Only proofs use the numbers.
 
 // The two ends of a chain of nodes. `last` means nothing while the queue is empty.
 pub type Queue { first: Size? = none, last: Size = 0 }
 
 // A position in a queue, for reading its items without removing them.
-pub type Cursor { at: Size? }
+pub type Cursor {
+  at: Size?,
+  pub readonly number: ProofOnly<Size>,
+  pub readonly passed: ProofOnly<Int>,
+}
 
 // A node with no item is vacant, and its `next` is then the next vacant node.
 type Node<T: Owned> { item: T?, next: Size? }
 
-pub type Pool<T: Owned> { nodes: List<Node<T>>, first_vacant: Size? }
+pub type Pool<T: Owned> {
+  nodes: List<Node<T>>,
+  first_vacant: Size?,
+  pub readonly items: ProofOnly<List<List<T>>>,
+
+  // The nodes of each queue in order, and the vacant ones with the next to be used last.
+  chains: ProofOnly<List<List<Size>>>,
+  vacant: ProofOnly<List<Size>>,
+}
+  claim @chains.size == @items.size
+  claim every number in 0..@chains.size { holds(@nodes, @chains[number], @items[number]) }
+  claim are_apart(@chains)
+  claim are_vacant(@nodes, @vacant) and @first_vacant == @vacant.last()
+
+  // No node is lost.
+  claim @nodes.size == @vacant.size + @items.sum(items => items.size)
 
 pub fn Queue.new() -> Queue { Queue {} }
 
 pub fn Queue.is_empty(self) -> Bool { @first is none }
 
-pub fn Queue.cursor(self) -> Cursor { Cursor { at: @first } }
+pub fn Pool.new() -> Pool<T> {
+  claim result.items.size == 0 and result.capacity() == 0
 
-pub fn Pool.new() -> Pool<T> { Pool { nodes: [], first_vacant: none } }
+  Pool {
+    nodes: [],
+    first_vacant: none,
+    items: proof_only([]),
+    chains: proof_only([]),
+    vacant: proof_only([]),
+  }
+}
 
 // How many items the pool can hold before it has to grow.
 pub fn Pool.capacity(self) -> Size { @nodes.size }
 
-pub fn Pool.push(edit self, edit queue: Queue, take item: T) {
-  at = @claim_node()
-  @nodes[at] = Node { item, next: none }
-  if queue.is_empty() { queue.first = at } else { @nodes[queue.last].next = at }
-  queue.last = at
+// Gives the next number to a queue that's empty. This does nothing at run time.
+pub fn Pool.add_queue(edit self) {
+  claim identical(@items, old @items + [[]])
+  claim @chains == old @chains + [[]]
+
+  @items = proof_only(@items + [[]])
+  @chains = proof_only(@chains + [[]])
 }
 
-pub fn Pool.pop(edit self, edit queue: Queue) -> T? {
+pub fn Pool.push(edit self, edit queue: Queue, _number: Size, take item: T) {
+  proved require @has_queue(_number, queue)
+  claim identical(@items, (old @items).with_item_at(_number, old @items[_number] + [item]))
+  claim @has_queue(_number, queue) and @keeps_other_queues(old self, _number)
+
+  // It only grows when it's full.
+  claim @capacity() == max((old self).capacity(), @items.sum(items => items.size))
+
+  @items = proof_only(@items.with_item_at(_number, @items[_number] + [item]))
+  at = @first_vacant else @nodes.size
+  if at == @nodes.size {
+    @nodes.push(Node { item, next: none })
+  } else {
+    @first_vacant = @nodes[at].next
+    @vacant = proof_only(@vacant[..@vacant.size - 1])
+    @nodes[at] = Node { item, next: none }
+  }
+
+  if queue.is_empty() { queue.first = at } else { @nodes[queue.last].next = at }
+  queue.last = at
+  @chains = proof_only(@chains.with_item_at(_number, @chains[_number] + [at]))
+}
+
+pub fn Pool.pop(edit self, edit queue: Queue, _number: Size) -> T? {
+  proved require @has_queue(_number, queue)
+  claim (result is none) == (old @items[_number].size == 0)
+  claim if result is some(item) {
+    identical(item, old @items[_number][0])
+      and identical(@items, (old @items).with_item_at(_number, old @items[_number][1..]))
+  } else {
+    identical(self, old self) and identical(queue, old queue)
+  }
+
+  claim @has_queue(_number, queue) and @keeps_other_queues(old self, _number)
+
   at = try queue.first
   edit node = @nodes[at]
   queue.first = node.next
   node.next = @first_vacant
   @first_vacant = at
-  node.item.take() else panic("a node in a queue has an item")
+  @items = proof_only(@items.with_item_at(_number, @items[_number][1..]))
+  @chains = proof_only(@chains.with_item_at(_number, @chains[_number][1..]))
+  @vacant = proof_only(@vacant + [at])
+  node.item.take()
 }
 
-// Returns the item at a cursor, and moves the cursor on. The queue mustn't change in between.
+pub fn Pool.cursor(self, queue: Queue, _number: Size) -> Cursor {
+  proved require @has_queue(_number, queue)
+  claim @has_cursor(result) and result.number == _number and result.passed == 0
+
+  Cursor { at: queue.first, number: proof_only(_number), passed: proof_only(0) }
+}
+
+// Returns the item at a cursor, and moves the cursor on.
 pub fn Pool.next<T: Owned + Copy>(self, edit cursor: Cursor) -> T? {
+  proved require @has_cursor(cursor)
+  claim @has_cursor(cursor) and cursor.number == old cursor.number
+  claim identical(result, @items[cursor.number].get(old cursor.passed))
+  claim cursor.passed == old cursor.passed + Int(result is not none)
+
   node = @nodes[try cursor.at]
   cursor.at = node.next
-  node.item else panic("a node in a queue has an item")
+  cursor.passed = proof_only(cursor.passed + 1)
+  node.item
 }
 
-fn Pool.claim_node(edit self) -> Size {
-  if @first_vacant is some(at) {
-    @first_vacant = @nodes[at].next
-    return at
-  }
+// Whether `queue` has the ends of the queue with that number.
+pub spec fn Pool.has_queue(self, number: Int, queue: Queue) -> Bool {
+  0 <= number < @chains.size
+    and queue.first == @chains[number].first()
+    and (queue.first is none or @chains[number].last() == queue.last)
+}
 
-  @nodes.push(Node { item: none, next: none })
-  @nodes.size - 1
+pub spec fn Pool.keeps_other_queues(self, before: Pool<T>, number: Int) -> Bool {
+  @chains.size == before.chains.size
+    and every other in 0..@chains.size { other == number or @chains[other] == before.chains[other] }
+}
+
+pub spec fn Pool.has_cursor(self, cursor: Cursor) -> Bool {
+  cursor.number < @chains.size
+    and 0 <= cursor.passed <= @chains[cursor.number].size
+    and cursor.at == @chains[cursor.number].get(cursor.passed)
+}
+
+// The chain's nodes are linked in order, and have those items.
+spec fn holds<T: Owned>(nodes: [Node<T>], chain: [Size], items: [T]) -> Bool {
+  chain.size == items.size and every i, at in chain {
+    at < nodes.size
+      and nodes[at].next == chain.get(i + 1)
+      and nodes[at].item is some(item)
+      and identical(item, items[i])
+  }
+}
+
+// No node is in two places.
+spec fn are_apart(chains: [List<Size>]) -> Bool {
+  every a in 0..chains.size {
+    every i in 0..chains[a].size {
+      every b in 0..chains.size {
+        every j in 0..chains[b].size { chains[a][i] != chains[b][j] or (a == b and i == j) }
+      }
+    }
+  }
+}
+
+spec fn are_vacant<T: Owned>(nodes: [Node<T>], vacant: [Size]) -> Bool {
+  vacant.all_distinct(at => at) and every i, at in vacant {
+    at < nodes.size and nodes[at].item is none and nodes[at].next == vacant.get(i - 1)
+  }
 }
