@@ -36,6 +36,7 @@ type Network<Body: Owned> {
 
   // This is empty between calls, and is only kept for its memory.
   worklist: List<Size> = [],
+  ranking: ProofOnly<Ranking> = proof_only(Ranking {}),
 }
   // Each endpoint has a queue in each pool, whose number is its slot.
   claim @endpoints.size % 2 == 0
@@ -81,7 +82,14 @@ type Network<Body: Owned> {
     }
   }
 
-fn Network.new() -> Network<Body> { Network { letters: Pool.new(), enclosures: Pool.new() } }
+  claim @ranking.ranks.size == @endpoints.size and @ranking.next > 0
+  claim every rank in @ranking.ranks { 0 <= rank < @ranking.next }
+
+fn Network.new() -> Network<Body> {
+  claim result.is_settled() and result.endpoints.is_empty()
+
+  Network { letters: Pool.new(), enclosures: Pool.new() }
+}
 
 fn partner_of(slot: Size) -> Size {
   claim result == partner(slot)
@@ -113,6 +121,7 @@ fn Network.open_pair(edit self, first: EndpointId, second: EndpointId) -> Size {
   @letters.add_queue()
   @enclosures.add_queue()
   @enclosures.add_queue()
+  @ranking = proof_only(Ranking { ..@ranking, ranks: @ranking.ranks + [0, 0] })
   @endpoints.size - 2
 }
 
@@ -177,6 +186,8 @@ fn Network.take_enclosure(edit self, slot: Size) -> Size? {
     identical(self, old self)
   }
 
+  claim if result is some(enclosed) and (old self).is_tracked() { @is_tracked_but(enclosed) }
+
   enclosed = try @enclosures.pop(edit @endpoints[slot].enclosures, slot)
   @endpoints[enclosed].in_transit -= 1
   enclosed
@@ -184,23 +195,60 @@ fn Network.take_enclosure(edit self, slot: Size) -> Size? {
 
 // Closes each endpoint that this leaves with no holder, and returns how many there were.
 fn Network.drop_handle(edit self, slot: Size) -> Size {
+  proved require @is_settled() and @handle_count(slot) > 0
+  claim @is_settled() and @only_closes(old self) and @keeps_copies(old self)
+  claim @drops_handle(old self, slot)
+  claim result == (old self).open_total() - @open_total()
+
   @drop_holder(slot)
 
   // This isn't recursive, since endpoints can be nested in one another's queues to any depth.
   var closed_count: Size = 0
   while @worklist.pop() is some(unheld) {
-    while @take_enclosure(unheld) is some(enclosed) { @drop_holder(enclosed) }
-    @close(unheld)
+    invariant @is_tracked()
+      and @lists_unheld()
+      and @only_closes(old self)
+      and @keeps_copies(old self)
+    invariant @drops_handle(old self, slot)
+    invariant closed_count == (old self).open_total() - @open_total()
+    decreases @open_total()
+
+    @drop_unheld(unheld)
     closed_count += 1
   }
 
   closed_count
 }
 
+// Closes an endpoint that has no holders, and drops the copies in its queue.
+fn Network.drop_unheld(edit self, unheld: Size) {
+  proved require @is_open(unheld) and @is_tracked() and @lists_unheld_but(unheld)
+  claim @is_tracked() and @lists_unheld() and @only_closes(old self) and @keeps_copies(old self)
+  claim @keeps_handles(old self) and @open_total() == (old self).open_total() - 1
+
+  while @take_enclosure(unheld) is some(enclosed) {
+    invariant @is_tracked() and @lists_unheld_but(unheld)
+    invariant @keeps_states(old self)
+      and @keeps_handles(old self)
+      and @keeps_copies_but(old self, unheld)
+    decreases @enclosures.items[unheld].size
+
+    @drop_holder(enclosed)
+  }
+
+  @close(unheld)
+}
+
 // Adds the endpoint to the worklist if this was its last holder, or to the suspects if the holders
 // that are left are all in transit.
 fn Network.drop_holder(edit self, slot: Size) {
-  proved require @handle_count(slot) > 0
+  proved require @handle_count(slot) > 0 and @is_tracked_but(slot)
+  proved require @handle_count(slot) == 1 or not @is_suspect(slot)
+  claim @is_tracked()
+    and @keeps_states(old self)
+    and @adds(old self, slot, holders: -1, in_transit: 0)
+  claim @worklist
+    == if @endpoints[slot].holders == 0 { old @worklist + [slot] } else { old @worklist }
 
   @endpoints[slot].holders -= 1
   if @endpoints[slot].holders == 0 {
@@ -220,6 +268,7 @@ fn Network.close(edit self, slot: Size) {
   }
 
   claim @keeps_suspects(old self) and @keeps_counts(old self)
+  claim @open_total() == (old self).open_total() - 1
 
   while @take_letter(slot) is not none {
     invariant @keeps_states(old self) and @keeps_suspects(old self) and @keeps_counts(old self)

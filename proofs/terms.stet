@@ -2,16 +2,29 @@
 
 part of lostmail
 
+const no_slot = -1
+
 spec fn partner(slot: Int) -> Int {
   if slot % 2 == 0 { slot + 1 } else { slot - 1 }
 }
 
+// How many copies of an endpoint there are in all the queues.
 spec fn copies(queues: [List<Size>], slot: Int) -> Int {
   queues.sum(queue => queue.count(enclosed => enclosed == slot))
 }
 
+spec fn without_first<T: Exact>(queues: [List<T>], slot: Int) -> [List<T>] {
+  require 0 <= slot < queues.size
+
+  if queues[slot].size == 0 { queues } else { queues.with_item_at(slot, queues[slot][1..]) }
+}
+
 spec fn Network.is_open(self, slot: Int) -> Bool {
   0 <= slot < @endpoints.size and @endpoints[slot].state is not :closed
+}
+
+spec fn Network.open_total(self) -> Int {
+  @endpoints.count(endpoint => endpoint.state is not :closed)
 }
 
 spec fn Network.handle_count(self, slot: Int) -> Int {
@@ -26,27 +39,72 @@ spec fn Network.is_suspect(self, slot: Int) -> Bool {
   0 <= slot < @endpoints.size and @endpoints[slot].suspect_position is not none
 }
 
-spec fn without_first<T: Exact>(queues: [List<T>], slot: Int) -> [List<T>] {
-  require 0 <= slot < queues.size
+// What's true between calls.
 
-  if queues[slot].size == 0 { queues } else { queues.with_item_at(slot, queues[slot][1..]) }
+spec fn Network.is_settled(self) -> Bool {
+  @worklist.is_empty()
+    and @is_tracked()
+    and every slot, endpoint in @endpoints { @is_open(slot) == (endpoint.holders > 0) }
 }
 
-spec fn Network.keeps_states(self, before: Network<Body>) -> Bool {
-  @endpoints.size == before.endpoints.size and every slot in 0..@endpoints.size {
-    @endpoints[slot].id == before.endpoints[slot].id
-      and @endpoints[slot].state == before.endpoints[slot].state
+// Each endpoint has a rank, and `next` is above them all.
+spec data Ranking { ranks: List<Int> = [], next: Int = 1 }
+
+// A copy of the endpoint is in the queue of one with a lower rank.
+spec fn has_route(queues: [List<Size>], ranks: [Int], slot: Int) -> Bool {
+  require ranks.size == queues.size, 0 <= slot < ranks.size
+
+  any from in 0..queues.size { ranks[from] < ranks[slot] and queues[from].has(slot) }
+}
+
+// Every suspect is a candidate, and every other candidate has a route. Ranks can't fall forever, so
+// the routes lead back from each candidate to an endpoint that has a handle, or else to a suspect.
+// That's why a collection can start from the suspects.
+spec fn Network.is_tracked(self) -> Bool { @is_tracked_but(no_slot) }
+
+spec fn Network.is_tracked_but(self, skipped: Int) -> Bool {
+  @has_no_tallies() and every slot, endpoint in @endpoints {
+    slot == skipped
+      or if endpoint.is_candidate() {
+        @is_suspect(slot) or has_route(@enclosures.items, @ranking.ranks, slot)
+      } else {
+        not @is_suspect(slot)
+      }
   }
 }
 
+spec fn Network.has_no_tallies(self) -> Bool {
+  every suspect in @suspects { suspect.copies_inside == 0 }
+}
+
+// During a release, the worklist has each open endpoint with no holders, once.
+spec fn Network.lists_unheld(self) -> Bool { @lists_unheld_but(no_slot) }
+
+spec fn Network.lists_unheld_but(self, closing: Int) -> Bool {
+  (every slot in @worklist { slot < @endpoints.size }) and every slot, endpoint in @endpoints {
+    @worklist.count_of(slot) + Int(slot == closing) == Int(@is_open(slot) and endpoint.holders == 0)
+      and (@is_open(slot) or endpoint.holders == 0)
+  }
+}
+
+// What a step leaves alone.
+
+spec fn Network.keeps_states(self, before: Network<Body>) -> Bool {
+  @open_total() == before.open_total()
+    and @endpoints.size == before.endpoints.size
+    and every slot, now in @endpoints {
+      now.id == before.endpoints[slot].id and now.state == before.endpoints[slot].state
+    }
+}
+
 spec fn Network.keeps_suspects(self, before: Network<Body>) -> Bool {
-  @endpoints.size == before.endpoints.size and every slot in 0..@endpoints.size {
-    @endpoints[slot].suspect_position == before.endpoints[slot].suspect_position
+  @endpoints.size == before.endpoints.size and every slot, now in @endpoints {
+    now.suspect_position == before.endpoints[slot].suspect_position
   }
 }
 
 spec fn Network.keeps_counts(self, before: Network<Body>) -> Bool {
-  @adds(before, 0, holders: 0, in_transit: 0)
+  @adds(before, no_slot, holders: 0, in_transit: 0)
 }
 
 // Only the counts of the endpoint `to` have changed, and by these amounts.
@@ -58,19 +116,38 @@ spec fn Network.adds(self, before: Network<Body>, to: Int, holders: Int, in_tran
   }
 }
 
-// Nothing opens, and what stays open keeps its letters and any notice that it hasn't read.
-spec fn Network.only_closes(self, before: Network<Body>) -> Bool {
-  @endpoints.size == before.endpoints.size and every slot in 0..@endpoints.size {
-    @endpoints[slot].id == before.endpoints[slot].id
-      and if @is_open(slot) {
-        before.is_open(slot)
-          and identical(@letters.items.get(slot), before.letters.items.get(slot))
-          and (@endpoints[slot].state is :notice_read)
-            == (before.endpoints[slot].state is :notice_read)
-      }
+spec fn Network.keeps_handles(self, before: Network<Body>) -> Bool {
+  @drops_handle(before, no_slot)
+}
+
+spec fn Network.drops_handle(self, before: Network<Body>, of: Int) -> Bool {
+  every slot in 0..@endpoints.size {
+    @handle_count(slot) == before.handle_count(slot) - Int(slot == of)
   }
 }
 
-spec fn Network.has_no_tallies(self) -> Bool {
-  every suspect in @suspects { suspect.copies_inside == 0 }
+// What stays open keeps the copies in its queue.
+spec fn Network.keeps_copies(self, before: Network<Body>) -> Bool {
+  @keeps_copies_but(before, no_slot)
+}
+
+spec fn Network.keeps_copies_but(self, before: Network<Body>, closing: Int) -> Bool {
+  @endpoints.size == before.endpoints.size and every slot in 0..@endpoints.size {
+    if @is_open(slot) and slot != closing {
+      @enclosures.items[slot] == before.enclosures.items[slot]
+    }
+  }
+}
+
+// Nothing opens. What stays open keeps its letters, and its notice is neither used up nor renewed.
+spec fn Network.only_closes(self, before: Network<Body>) -> Bool {
+  @endpoints.size == before.endpoints.size and every slot, now in @endpoints {
+    was = before.endpoints[slot]
+    now.id == was.id
+      and if @is_open(slot) {
+        before.is_open(slot)
+          and identical(@letters.items[slot], before.letters.items[slot])
+          and (now.state is :notice_read) == (was.state is :notice_read)
+      }
+  }
 }
