@@ -22,6 +22,11 @@ pub data Collection {
 type Suspect { slot: Size, copies_inside: Size = 0 }
 
 fn Network.collect(edit self) -> Collection {
+  proved require @is_settled()
+  claim @is_settled() and @suspects.is_empty()
+  claim @only_closes(old self) and @keeps_copies(old self) and @keeps_handles(old self)
+  claim @has_closed(old self, result.closed)
+
   @gather_suspects()
   examined = @suspects.size
   @acquit_obtainable()
@@ -30,24 +35,81 @@ fn Network.collect(edit self) -> Collection {
 
 fn Endpoint.is_candidate(self) -> Bool { @in_transit > 0 and @holders == @in_transit }
 
-// Starts to read the copies in an endpoint's queue.
+// Starts to read the copies in an endpoint's queue. Only a candidate's is ever searched.
 fn Network.search(self, slot: Size) -> Cursor {
+  proved require slot < @endpoints.size and @endpoints[slot].is_candidate()
+  claim @enclosures.has_cursor(result) and result.number == slot and result.passed == 0
+
   @enclosures.cursor(@endpoints[slot].enclosures, slot)
 }
 
 // Adds every candidate that a suspect's queue leads to, and counts the copies in those queues.
 fn Network.gather_suspects(edit self) {
+  proved require @is_tracked()
+  claim @keeps_states(old self) and @keeps_counts(old self) and @suspects_are_candidates()
+  claim @has_cleared_routes() and @has_tallied()
+
+  spec var unsearched = @enclosures.items
   var searched = 0
   while searched < @suspects.size {
-    var rest = @search(@suspects[searched].slot)
-    while @enclosures.next(edit rest) is some(enclosed) {
-      if @endpoints[enclosed].is_candidate() {
-        position = @suspect(enclosed)
-        @suspects[position].copies_inside += 1
+    invariant 0 <= searched <= @suspects.size
+    invariant @keeps_states(old self) and @keeps_counts(old self) and @suspects_are_candidates()
+    invariant every slot in 0..@endpoints.size {
+      if (old self).is_suspect(slot) { @is_suspect(slot) }
+    }
+
+    invariant unsearched.size == @endpoints.size and @tallies_leave(unsearched)
+    invariant every slot, endpoint in @endpoints {
+      if endpoint.suspect_position is some(position) and position < searched {
+        unsearched[slot].size == 0 and @has_gathered(@enclosures.items[slot])
+      } else {
+        unsearched[slot] == @enclosures.items[slot]
       }
     }
 
+    decreases @endpoints.size - searched
+
+    proof suspects_fit(self)
+    slot = @suspects[searched].slot
+    @gather_from(slot, proof_only(unsearched))
+    spec unsearched = unsearched.with_item_at(slot, [])
     searched += 1
+  }
+
+  prove every slot, endpoint in @endpoints {
+    if @is_suspect(slot) {
+      (@tally(slot) < endpoint.in_transit) == @has_outside_copy(slot)
+    }
+  } by {
+    has_copies(unsearched, slot)
+  }
+}
+
+// Does that for one suspect's queue.
+fn Network.gather_from(edit self, slot: Size, _unsearched: ProofOnly<List<List<Size>>>) {
+  proved require @is_suspect(slot) and @suspects_are_candidates()
+  proved require _unsearched.size == @endpoints.size and @tallies_leave(_unsearched)
+  proved require _unsearched[slot] == @enclosures.items[slot]
+  claim @keeps_states(old self) and @keeps_counts(old self) and @suspects_are_candidates()
+  claim @only_adds_suspects(old self) and @has_gathered(@enclosures.items[slot])
+  claim @tallies_leave(_unsearched.with_item_at(slot, []))
+
+  var rest = @search(slot)
+  while @enclosures.next(edit rest) is some(enclosed) {
+    spec queue = @enclosures.items[slot]
+
+    invariant @enclosures.has_cursor(rest)
+      and rest.number == slot
+      and 0 <= rest.passed <= queue.size
+    invariant @keeps_states(old self) and @keeps_counts(old self) and @suspects_are_candidates()
+    invariant @only_adds_suspects(old self) and @has_gathered(queue[..rest.passed])
+    invariant @tallies_leave(_unsearched.with_item_at(slot, queue[rest.passed..]))
+    decreases queue.size - rest.passed
+
+    if @endpoints[enclosed].is_candidate() {
+      position = @suspect(enclosed)
+      @suspects[position].copies_inside += 1
+    }
   }
 }
 
@@ -55,29 +117,104 @@ fn Network.gather_suspects(edit self) {
 // wasn't counted is in a survivor's queue. A program can obtain that copy, and then all that's in
 // its queue, and so on.
 fn Network.acquit_obtainable(edit self) {
-  for suspect in @suspects {
+  proved require @worklist.is_empty()
+    and @suspects_are_candidates()
+    and @has_cleared_routes()
+    and @has_tallied()
+  claim @keeps_states(old self) and @keeps_counts(old self) and @suspects_are_candidates()
+  claim @worklist.is_empty() and @has_cleared_routes() and @lists_outside_copies()
+
+  for position, suspect in @suspects {
+    invariant every slot in @worklist { slot < @endpoints.size and @has_outside_copy(slot) }
+    invariant every earlier in 0..position {
+      if @has_outside_copy(@suspects[earlier].slot) { @worklist.has(@suspects[earlier].slot) }
+    }
+
     if suspect.copies_inside < @endpoints[suspect.slot].in_transit { @worklist.push(suspect.slot) }
   }
 
   while @worklist.pop() is some(obtainable) {
+    invariant @keeps_states(old self) and @keeps_counts(old self) and @suspects_are_candidates()
+    invariant @has_cleared_routes() and @lists_outside_copies()
+    decreases (@suspects.size, @worklist.size)
+
     if not @acquit(obtainable) { continue }
+    @ranking = proof_only(@ranking.raised(obtainable))
+    spec listed = @worklist
     var rest = @search(obtainable)
-    while @enclosures.next(edit rest) is some(enclosed) { @worklist.push(enclosed) }
+    while @enclosures.next(edit rest) is some(enclosed) {
+      spec queue = @enclosures.items[obtainable]
+
+      invariant @enclosures.has_cursor(rest)
+        and rest.number == obtainable
+        and 0 <= rest.passed <= queue.size
+      invariant @worklist == listed + queue[..rest.passed]
+      decreases queue.size - rest.passed
+
+      @worklist.push(enclosed)
+    }
   }
 }
 
 fn Network.close_suspects(edit self) -> List<EndpointId> {
+  proved require every slot, endpoint in @endpoints { @is_open(slot) == (endpoint.holders > 0) }
+  proved require @worklist.is_empty()
+    and @suspects_are_candidates()
+    and @has_cleared_routes()
+    and @lists_outside_copies()
+  claim @is_settled() and @suspects.is_empty()
+  claim @only_closes(old self) and @keeps_copies(old self) and @keeps_handles(old self)
+  claim @has_closed(old self, result)
+
   var closed = List<EndpointId>()
   while @suspects.pop() is some(Suspect { slot, .. }) {
-    @endpoints[slot].suspect_position = none
+    invariant @only_closes(old self) and @keeps_copies(old self) and @keeps_handles(old self)
+    invariant every each in 0..@endpoints.size {
+      if (old self).is_suspect(each) {
+        @is_open(each) == @is_suspect(each)
+      } else {
+        @is_open(each) == (old self).is_open(each) and not @is_suspect(each)
+      }
+    }
 
-    // This strands nothing more, since no survivor depends on a copy in a stranded queue.
-    while @take_enclosure(slot) is some(enclosed) { @endpoints[enclosed].holders -= 1 }
+    invariant @has_closed(old self, closed)
+    decreases @suspects.size
+
+    @endpoints[slot].suspect_position = none
     closed.push(@endpoints[slot].id)
-    @close(slot)
+    @drop_stranded(slot)
+  }
+
+  prove every slot in 0..@endpoints.size { is_settled_at(self, slot) } by {
+    settles(old self, self, slot)
   }
 
   closed
+}
+
+// Closes a stranded endpoint. This strands nothing more, since no survivor depends on a copy in a
+// stranded queue.
+fn Network.drop_stranded(edit self, slot: Size) {
+  proved require @is_open(slot)
+  claim @only_closes(old self)
+    and @keeps_copies(old self)
+    and @keeps_handles(old self)
+    and @keeps_suspects(old self)
+  claim every each in 0..@endpoints.size {
+    @is_open(each) == ((old self).is_open(each) and each != slot)
+  }
+
+  claim @open_total() == (old self).open_total() - 1
+
+  while @take_enclosure(slot) is some(enclosed) {
+    invariant @keeps_states(old self) and @keeps_handles(old self) and @keeps_suspects(old self)
+    invariant @keeps_copies_but(old self, slot)
+    decreases @enclosures.items[slot].size
+
+    @endpoints[enclosed].holders -= 1
+  }
+
+  @close(slot)
 }
 
 // Makes a candidate a suspect unless it's one already, and returns its position among them.

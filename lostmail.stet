@@ -3,7 +3,7 @@
 
 pub module
 
-part collector, network, proofs/terms
+part collector, network, proofs/collecting, proofs/terms
 
 import ./internals/handles
 import ./internals/queues { Cursor, Pool, Queue }
