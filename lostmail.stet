@@ -40,12 +40,31 @@ pub type PostOffice<Body: Owned> {
   opened_count: Int,
   pub readonly open_count: Size,
 }
+  claim @network.is_settled() and @network.matches_letters_but(no_slot)
+  claim @open_count == @network.open_total()
+
+  // An endpoint's holders are its handles plus its copies in transit.
+  claim every slot: Size { @handles.count_for(slot) == @network.handle_count(slot) }
+
+  // No two endpoints have the same id.
+  claim every endpoint in @network.endpoints { Int(endpoint.id) < @opened_count }
+  claim @network.endpoints.all_distinct(endpoint => endpoint.id)
+
+  // A handle holds the same endpoint until it's released.
+  claim every pub method except [release] {
+    every held: Handle {
+      if (old self).is_held(held) { @endpoint_of(held) == (old self).endpoint_of(held) }
+    }
+  }
+
   // A released handle never works again.
   claim every pub method {
     every released: Handle {
       if (old self).was_released(released) { @was_released(released) and not @is_held(released) }
     }
   }
+
+pub spec fn PostOffice.endpoint_of(self, handle: Handle) -> Size? { @handles.get(handle) }
 
 pub spec fn PostOffice.is_held(self, handle: Handle) -> Bool { @handles.get(handle) is not none }
 
@@ -89,9 +108,19 @@ pub fn PostOffice.send(edit self, handle: Handle, take body: Body, enclosed: [Ha
 
   to = partner_of(slot)
   @network.post(to, Letter { body, enclosure_count: enclosed.size })
-  for each in enclosed {
-    sent = @handles.get(each) else panic("the enclosed handles were checked")
-    @network.enclose(to, sent)
+  spec before = @network
+  spec var sent = List<Size>()
+  for done, each in enclosed {
+    invariant @network.is_settled()
+      and @network.keeps_states(before)
+      and @network.keeps_handles(before)
+    invariant @network.enclosures.items
+      == before.enclosures.items.with_item_at(to, before.enclosures.items[to] + sent)
+    invariant sent.size == done
+
+    endpoint = @handles.get(each) else never
+    @network.enclose(to, endpoint)
+    spec sent = sent + [endpoint]
   }
 }
 
@@ -105,11 +134,16 @@ pub fn PostOffice.receive(edit self, handle: Handle) -> Delivery<Body> fails Rel
   letter = @network.take_letter(slot)
     else return if @network.take_notice(slot) { :partner_closed } else { :empty }
 
+  spec before = @network
   var received = List<Handle>()
-  for _ in 0..letter.enclosure_count {
-    arrived = @network.take_enclosure(slot) else panic("a letter's enclosures are queued with it")
-    @network.acquit(arrived)
-    received.push(@handles.add(arrived))
+  for done in 0..letter.enclosure_count {
+    invariant @network.is_settled() and @network.keeps_states(before)
+    invariant @network.enclosures.items
+      == before.enclosures.items.with_item_at(slot, before.enclosures.items[slot][done..])
+    invariant every each: Size { @handles.count_for(each) == @network.handle_count(each) }
+    invariant @handles.extends(old @handles, received)
+
+    received.push(@handles.add(@network.deliver_enclosure(slot)))
   }
 
   :message(letter.body, received)

@@ -99,14 +99,23 @@ fn partner_of(slot: Size) -> Size {
 
 // Opens both ends of a channel, with one handle each, and returns the first one's slot.
 fn Network.open_pair(edit self, first: EndpointId, second: EndpointId) -> Size {
-  proved require every endpoint in @endpoints {
-    endpoint.state is not :closed or (endpoint.holders == 0 and endpoint.suspect_position is none)
-  }
-
+  proved require @is_settled()
+  claim @is_settled() and @open_total() == (old self).open_total() + 2
   claim result % 2 == 0 and result < @endpoints.size
   claim not (old self).is_open(result) and not (old self).is_open(result + 1)
   claim @endpoints[result] == Endpoint { id: first }
     and @endpoints[result + 1] == Endpoint { id: second }
+  claim @endpoints.size == max(old @endpoints.size, result + 2) and result <= old @endpoints.size
+  claim every slot, was in old @endpoints {
+    identical(@letters.items[slot], old @letters.items[slot])
+      and @enclosures.items[slot] == old @enclosures.items[slot]
+      and (slot == result or slot == result + 1 or @endpoints[slot] == was)
+  }
+
+  // New slots are only added if every channel has an end that's open.
+  claim @endpoints.size == old @endpoints.size or every slot in 0..old @endpoints.size {
+    (old self).is_open(slot) or (old self).is_open(partner(slot))
+  }
 
   if @vacant_pairs.pop() is some(slot) {
     prove (old @vacant_pairs).count_of(slot) > 0
@@ -126,31 +135,31 @@ fn Network.open_pair(edit self, first: EndpointId, second: EndpointId) -> Size {
 }
 
 fn Network.add_handle(edit self, slot: Size) {
-  proved require slot < @endpoints.size
-  claim @keeps_states(old self)
-    and @keeps_suspects(old self)
+  proved require @is_settled() and @handle_count(slot) > 0
+  claim @is_settled()
+    and @keeps_states(old self)
     and @adds(old self, slot, holders: 1, in_transit: 0)
 
   @endpoints[slot].holders += 1
 }
 
 fn Network.post(edit self, to: Size, take letter: Letter<Body>) {
-  proved require @is_open(to)
+  proved require @is_settled() and @is_open(to)
   claim identical(
     @letters.items,
     (old @letters.items).with_item_at(to, old @letters.items[to] + [letter]),
   )
-  claim @keeps_states(old self) and @keeps_suspects(old self) and @keeps_counts(old self)
+  claim @is_settled() and @keeps_states(old self) and @keeps_counts(old self)
 
   @letters.push(edit @endpoints[to].letters, to, letter)
 }
 
 // Queues a copy of `sent` on `to`.
 fn Network.enclose(edit self, to: Size, sent: Size) {
-  proved require @is_open(to) and sent < @endpoints.size
+  proved require @is_settled() and @is_open(to) and @handle_count(sent) > 0
   claim @enclosures.items
     == (old @enclosures.items).with_item_at(to, old @enclosures.items[to] + [sent])
-  claim @keeps_states(old self) and @keeps_suspects(old self)
+  claim @is_settled() and @keeps_states(old self)
   claim @adds(old self, sent, holders: 1, in_transit: 1)
 
   @endpoints[sent].holders += 1
@@ -169,6 +178,17 @@ fn Network.take_letter(edit self, slot: Size) -> Letter<Body>? {
 
 // Returns whether a notice was waiting.
 fn Network.take_notice(edit self, slot: Size) -> Bool {
+  proved require @is_settled() and slot < @endpoints.size
+  claim result == (old @endpoints[slot].state is :notice_waiting)
+  claim @endpoints
+    == if result {
+      (old @endpoints).with_item_at(slot, Endpoint { ..old @endpoints[slot], state: :notice_read })
+    } else {
+      old @endpoints
+    }
+
+  claim @is_settled() and @open_total() == (old self).open_total()
+
   if @endpoints[slot].state is not :notice_waiting { return false }
   @endpoints[slot].state = :notice_read
   true
@@ -191,6 +211,20 @@ fn Network.take_enclosure(edit self, slot: Size) -> Size? {
   enclosed = try @enclosures.pop(edit @endpoints[slot].enclosures, slot)
   @endpoints[enclosed].in_transit -= 1
   enclosed
+}
+
+// Turns the oldest copy in a queue into a handle, so no endpoint's total of holders changes.
+fn Network.deliver_enclosure(edit self, slot: Size) -> Size {
+  proved require @is_settled() and slot < @endpoints.size and @enclosures.items[slot].size > 0
+  claim result == old @enclosures.items[slot][0]
+    and @enclosures.items == without_first(old @enclosures.items, slot)
+  claim @is_settled()
+    and @keeps_states(old self)
+    and @adds(old self, result, holders: 0, in_transit: -1)
+
+  arrived = @take_enclosure(slot) else never
+  @acquit(arrived)
+  arrived
 }
 
 // Closes each endpoint that this leaves with no holder, and returns how many there were.

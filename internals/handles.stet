@@ -48,6 +48,8 @@ pub fn Table.add(edit self, endpoint: Size) -> Handle {
 }
 
 pub fn Table.get(self, handle: Handle) -> Size? {
+  claim if result is some(endpoint) { @count_for(endpoint) > 0 }
+
   slot = try @slots.get(handle.slot)
   if slot.generation == handle.generation { slot.endpoint } else { none }
 }
@@ -74,6 +76,18 @@ pub fn Table.remove(edit self, handle: Handle) -> Size? {
 // Whether a handle's slot has moved on to a later generation.
 pub spec fn Table.has_expired(self, handle: Handle) -> Bool {
   handle.slot < @slots.size and handle.generation < @slots[handle.slot].generation
+}
+
+// The table has gained these handles, which are all different, and is otherwise as it was.
+pub spec fn Table.extends(self, before: Table, added: [Handle]) -> Bool {
+  added.all_distinct(handle => handle) and every handle: Handle {
+    (if before.has_expired(handle) { @has_expired(handle) })
+      and if added.has(handle) {
+        before.get(handle) is none and @get(handle) is not none
+      } else {
+        @get(handle) == before.get(handle)
+      }
+  }
 }
 
 pub spec fn Table.is_full(self) -> Bool {

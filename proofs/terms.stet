@@ -151,3 +151,14 @@ spec fn Network.only_closes(self, before: Network<Body>) -> Bool {
       }
   }
 }
+
+// Each queue has as many copies as its letters say, unless it's the one that's being changed.
+spec fn Network.matches_letters_but(self, changing: Int) -> Bool {
+  every slot in 0..@endpoints.size {
+    slot == changing or enclosure_total(@letters.items[slot]) == @enclosures.items[slot].size
+  }
+}
+
+spec fn enclosure_total<Body: Owned>(letters: [Letter<Body>]) -> Int {
+  letters.sum(letter => letter.enclosure_count)
+}
