@@ -3,7 +3,7 @@
 
 pub module
 
-part collector, network, proofs/collecting, proofs/terms
+part collector, network, rules, proofs/collecting, proofs/mail, proofs/terms
 
 import ./internals/handles
 import ./internals/queues { Cursor, Pool, Queue }
@@ -57,6 +57,44 @@ pub type PostOffice<Body: Owned> {
     }
   }
 
+  // Only open_channel opens anything.
+  claim every pub method except [open_channel] {
+    every slot: Size {
+      if @is_open(slot) { (old self).is_open(slot) }
+    }
+  }
+
+  // Only a release or a collection closes anything. An endpoint that stays open keeps its id.
+  claim every pub method except [release, collect] {
+    every slot: Size {
+      if (old self).is_open(slot) { @is_open(slot) }
+    }
+  }
+
+  claim every pub method {
+    every slot: Size {
+      if (old self).is_open(slot) and @is_open(slot) { @id_of(slot) == (old self).id_of(slot) }
+    }
+  }
+
+  // Only a send or a receive changes an open endpoint's messages, and a closed one has none.
+  claim every pub method except [send, receive] {
+    every slot: Size {
+      if @is_open(slot) {
+        identical(@mail(slot), (old self).mail(slot))
+      } else {
+        @mail(slot).is_empty()
+      }
+    }
+  }
+
+  // Only a receive uses up a notice, and nothing brings one back.
+  claim every pub method except [receive] {
+    every slot: Size {
+      if @is_open(slot) { @has_read_notice(slot) == (old self).has_read_notice(slot) }
+    }
+  }
+
   // A released handle never works again.
   claim every pub method {
     every released: Handle {
@@ -64,18 +102,23 @@ pub type PostOffice<Body: Owned> {
     }
   }
 
-pub spec fn PostOffice.endpoint_of(self, handle: Handle) -> Size? { @handles.get(handle) }
-
-pub spec fn PostOffice.is_held(self, handle: Handle) -> Bool { @handles.get(handle) is not none }
-
-pub spec fn PostOffice.was_released(self, handle: Handle) -> Bool { @handles.has_expired(handle) }
-
 pub fn PostOffice.new() -> PostOffice<Body> {
+  claim result.open_count == 0 and every handle: Handle { not result.is_held(handle) }
+
   PostOffice { network: Network.new(), handles: handles.Table(), opened_count: 0, open_count: 0 }
 }
 
 // Returns a handle to each end of a new channel. What's sent with one is received with the other.
 pub fn PostOffice.open_channel(edit self) -> (Handle, Handle) {
+  claim @has_issued(old self, [result.0, result.1]) and @open_count == old @open_count + 2
+  claim @endpoint_of(result.0) is some(slot)
+    and @endpoint_of(result.1) == partner(slot)
+    and not (old self).is_open(slot)
+    and not (old self).is_open(partner(slot))
+    and @id_of(slot) == EndpointId(old @opened_count)
+    and @id_of(partner(slot)) == EndpointId(old @opened_count + 1)
+  claim @opened_count == old @opened_count + 2
+
   slot = @network.open_pair(EndpointId(@opened_count), EndpointId(@opened_count + 1))
   @opened_count += 2
   @open_count += 2
@@ -86,6 +129,9 @@ pub fn PostOffice.open_channel(edit self) -> (Handle, Handle) {
 pub fn PostOffice.duplicate(edit self, handle: Handle) -> Handle fails ReleasedHandle {
   claim fails == not (old self).is_held(handle)
   claim if fails { identical(self, old self) }
+  claim if succeeds {
+    @has_issued(old self, [result]) and @endpoint_of(result) == @endpoint_of(handle)
+  }
 
   slot = @slot_of(handle)
   @network.add_handle(slot)
@@ -101,6 +147,19 @@ pub fn PostOffice.send(edit self, handle: Handle, take body: Body, enclosed: [Ha
       and enclosed.all(each => (old self).is_held(each))
       and (old self).status(handle).is_partner_open)
   claim if fails { identical(self, old self) }
+  claim (fails ReleasedHandle)
+    == not (old @is_held(handle) and enclosed.all(each => (old self).is_held(each)))
+  claim @has_issued(old self, [])
+
+  // The message goes to the back of the partner's queue, and nowhere else.
+  claim if succeeds and @endpoint_of(handle) is some(from) {
+    mail = @mail(partner(from))
+    mail.last() is some(message)
+      and identical(mail, (old self).mail(partner(from)) + [message])
+      and identical(message.body, body)
+      and @hold(enclosed, message.enclosed)
+      and @keeps_mail_but(old self, partner(from))
+  }
 
   slot = @slot_of(handle)
   for each in enclosed { _ = @slot_of(each) }
@@ -116,12 +175,19 @@ pub fn PostOffice.send(edit self, handle: Handle, take body: Body, enclosed: [Ha
       and @network.keeps_handles(before)
     invariant @network.enclosures.items
       == before.enclosures.items.with_item_at(to, before.enclosures.items[to] + sent)
-    invariant sent.size == done
+    invariant sent.size == done and every at in 0..done { @handles.get(enclosed[at]) == sent[at] }
 
     endpoint = @handles.get(each) else never
     @network.enclose(to, endpoint)
     spec sent = sent + [endpoint]
   }
+
+  proof appends_message(
+    old @network.letters.items[to],
+    old @network.enclosures.items[to],
+    Letter { body: old body, enclosure_count: enclosed.size },
+    sent,
+  )
 }
 
 // Takes the oldest unread message, and never waits. If the partner has closed, its last message is
@@ -129,6 +195,34 @@ pub fn PostOffice.send(edit self, handle: Handle, take body: Body, enclosed: [Ha
 pub fn PostOffice.receive(edit self, handle: Handle) -> Delivery<Body> fails ReleasedHandle {
   claim fails == not (old self).is_held(handle)
   claim if fails { identical(self, old self) }
+
+  // It takes the oldest message, whole, and leaves every other.
+  claim if succeeds and (old self).endpoint_of(handle) is some(at) {
+    mail = (old self).mail(at)
+    @keeps_mail_but(old self, at)
+      and if result is :message(body, received) {
+        mail.first() is some(message)
+          and identical(@mail(at), mail[1..])
+          and identical(body, message.body)
+          and @hold(received, message.enclosed)
+          and @has_issued(old self, received)
+      } else {
+        mail.is_empty() and @mail(at).is_empty() and @has_issued(old self, [])
+      }
+  }
+
+  // The notice is given exactly when the partner has closed, its messages have all been read, and
+  // the notice hasn't been.
+  claim if succeeds and (old self).endpoint_of(handle) is some(at) {
+    (result is :partner_closed)
+        == (not @is_open(partner(at))
+          and (old self).mail(at).is_empty()
+          and not (old self).has_read_notice(at))
+      and every each: Size {
+        @has_read_notice(each)
+          == ((old self).has_read_notice(each) or (each == at and result is :partner_closed))
+      }
+  }
 
   slot = @slot_of(handle)
   letter = @network.take_letter(slot)
@@ -142,6 +236,9 @@ pub fn PostOffice.receive(edit self, handle: Handle) -> Delivery<Body> fails Rel
       == before.enclosures.items.with_item_at(slot, before.enclosures.items[slot][done..])
     invariant every each: Size { @handles.count_for(each) == @network.handle_count(each) }
     invariant @handles.extends(old @handles, received)
+    invariant received.size == done and every at in 0..done {
+      @handles.get(received[at]) == before.enclosures.items[slot][at]
+    }
 
     received.push(@handles.add(@network.deliver_enclosure(slot)))
   }
@@ -155,6 +252,9 @@ pub fn PostOffice.release(edit self, handle: Handle) fails ReleasedHandle {
   claim fails == not (old self).is_held(handle)
   claim if fails { identical(self, old self) }
   claim if succeeds { @was_released(handle) and not @is_held(handle) }
+  claim every other: Handle {
+    other == handle or @endpoint_of(other) == (old self).endpoint_of(other)
+  }
 
   slot = @handles.remove(handle) else fail ReleasedHandle {}
   @open_count -= @network.drop_handle(slot)
@@ -162,6 +262,8 @@ pub fn PostOffice.release(edit self, handle: Handle) fails ReleasedHandle {
 
 // Closes every endpoint that no program could obtain, however many messages it received.
 pub fn PostOffice.collect(edit self) -> ignorable Collection {
+  claim @has_issued(old self, [])
+
   collection = @network.collect()
   @open_count -= collection.closed.size
   collection
@@ -169,6 +271,13 @@ pub fn PostOffice.collect(edit self) -> ignorable Collection {
 
 pub fn PostOffice.status(self, handle: Handle) -> Status fails ReleasedHandle {
   claim fails == not @is_held(handle)
+  claim if succeeds and @endpoint_of(handle) is some(slot) {
+    @is_open(slot)
+      and result.id == @id_of(slot)
+      and result.in_transit == copies(@network.enclosures.items, slot)
+      and result.holders == result.in_transit + @handles.count_for(slot)
+      and result.is_partner_open == @is_open(partner(slot))
+  }
 
   Endpoint { id, holders, in_transit, state, .. } = @network.endpoints[@slot_of(handle)]
   Status { id, holders, in_transit, is_partner_open: state is :connected }

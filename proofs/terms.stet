@@ -4,10 +4,6 @@ part of lostmail
 
 const no_slot = -1
 
-spec fn partner(slot: Int) -> Int {
-  if slot % 2 == 0 { slot + 1 } else { slot - 1 }
-}
-
 // How many copies of an endpoint there are in all the queues.
 spec fn copies(queues: [List<Size>], slot: Int) -> Int {
   queues.sum(queue => queue.count(enclosed => enclosed == slot))

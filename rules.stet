@@ -1,0 +1,60 @@
+// The terms that PostOffice's claims are written in. None of this is compiled. An endpoint is named
+// here by its slot, which it keeps for as long as it's open.
+
+part of lostmail
+
+// The endpoint that a handle holds.
+pub spec fn PostOffice.endpoint_of(self, handle: Handle) -> Size? { @handles.get(handle) }
+
+pub spec fn PostOffice.is_held(self, handle: Handle) -> Bool { @endpoint_of(handle) is not none }
+
+pub spec fn PostOffice.was_released(self, handle: Handle) -> Bool { @handles.has_expired(handle) }
+
+// The handles hold those endpoints, in that order.
+pub spec fn PostOffice.hold(self, held: [Handle], slots: [Size]) -> Bool {
+  held.size == slots.size and every at, handle in held { @endpoint_of(handle) == slots[at] }
+}
+
+// These handles are new and all different, and every other is as it was.
+pub spec fn PostOffice.has_issued(self, before: PostOffice<Body>, issued: [Handle]) -> Bool {
+  @handles.extends(before.handles, issued)
+}
+
+// The other end of an endpoint's channel.
+pub spec fn partner(slot: Int) -> Int {
+  if slot % 2 == 0 { slot + 1 } else { slot - 1 }
+}
+
+pub spec fn PostOffice.is_open(self, slot: Int) -> Bool { @network.is_open(slot) }
+
+pub spec fn PostOffice.id_of(self, slot: Int) -> EndpointId? { @network.endpoints.get(slot)?.id }
+
+pub spec fn PostOffice.has_read_notice(self, slot: Int) -> Bool {
+  @is_open(slot) and @network.endpoints[slot].state is :notice_read
+}
+
+pub spec data Message<Body: Owned> { body: Body, enclosed: List<Size> }
+
+// An endpoint's unread messages, oldest first.
+pub spec fn PostOffice.mail(self, slot: Int) -> [Message<Body>] {
+  if 0 <= slot < @network.endpoints.size {
+    messages(@network.letters.items[slot], @network.enclosures.items[slot])
+  } else {
+    []
+  }
+}
+
+// Gives each letter its share of the copies that were queued.
+spec fn messages<Body: Owned>(letters: [Letter<Body>], enclosures: [Size]) -> [Message<Body>] {
+  claim result.size == letters.size
+
+  first = letters.first() else return []
+  count = min(first.enclosure_count, enclosures.size)
+  [Message { body: first.body, enclosed: enclosures[..count] }]
+    + messages(letters[1..], enclosures[count..])
+}
+
+// Every endpoint but that one has the same unread messages as before.
+pub spec fn PostOffice.keeps_mail_but(self, before: PostOffice<Body>, changed: Int) -> Bool {
+  every slot: Size { slot == changed or identical(@mail(slot), before.mail(slot)) }
+}
