@@ -3,7 +3,7 @@
 
 pub module
 
-part collector, network, rules, proofs/collecting, proofs/mail, proofs/terms
+part collector, network, rules, proofs/collecting, proofs/mail, proofs/obtaining, proofs/terms
 
 import ./internals/handles
 import ./internals/queues { Cursor, Pool, Queue }
@@ -256,16 +256,46 @@ pub fn PostOffice.release(edit self, handle: Handle) fails ReleasedHandle {
     other == handle or @endpoint_of(other) == (old self).endpoint_of(other)
   }
 
+  // It never closes an endpoint that could be obtained from any other handle.
+  claim every other: Handle {
+    every slot: Size {
+      if other != handle and (old self).leads_to(other, slot) { @is_open(slot) }
+    }
+  }
+
   slot = @handles.remove(handle) else fail ReleasedHandle {}
   @open_count -= @network.drop_handle(slot)
+  prove every other: Handle {
+    every each: Size {
+      if other != handle and (old self).leads_to(other, each) { @is_open(each) }
+    }
+  } by {
+    survives(old self, self, other, each)
+  }
 }
 
 // Closes every endpoint that no program could obtain, however many messages it received.
 pub fn PostOffice.collect(edit self) -> ignorable Collection {
+  claim every slot: Size { @is_open(slot) == (old self).is_obtainable(slot) }
   claim @has_issued(old self, [])
+  claim @network.has_closed(old @network, result.closed)
 
   collection = @network.collect()
   @open_count -= collection.closed.size
+  prove every slot: Size {
+    if @is_open(slot) { (old self).is_obtainable(slot) }
+  } by {
+    was_obtainable(old self, self, slot)
+  }
+
+  prove every handle: Handle {
+    every slot: Size {
+      if (old self).leads_to(handle, slot) { @is_open(slot) }
+    }
+  } by {
+    survives(old self, self, handle, slot)
+  }
+
   collection
 }
 

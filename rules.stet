@@ -58,3 +58,31 @@ spec fn messages<Body: Owned>(letters: [Letter<Body>], enclosures: [Size]) -> [M
 pub spec fn PostOffice.keeps_mail_but(self, before: PostOffice<Body>, changed: Int) -> Bool {
   every slot: Size { slot == changed or identical(@mail(slot), before.mail(slot)) }
 }
+
+// One of an endpoint's unread messages has a copy of `slot` in it.
+pub spec fn PostOffice.encloses(self, from: Int, slot: Size) -> Bool {
+  any message in @mail(from) { message.enclosed.has(slot) }
+}
+
+// Whoever has the handle could obtain the endpoint by reading the mail of that many, or fewer.
+pub spec fn PostOffice.leads_within(self, handle: Handle, slot: Size, steps: Int) -> Bool {
+  decreases steps
+
+  @endpoint_of(handle) == slot
+    or (steps > 0 and any from: Size {
+      @encloses(from, slot) and @leads_within(handle, from, steps - 1)
+    })
+}
+
+// Unlike an Int in `any`, this count has no limit.
+pub spec data Steps { count: Int }
+
+pub spec fn PostOffice.leads_to(self, handle: Handle, slot: Size) -> Bool {
+  any steps: Steps { @leads_within(handle, slot, steps.count) }
+}
+
+// Some program holds the endpoint, or could obtain it by receiving, however many steps that takes.
+// It doesn't matter who can send to it.
+pub spec fn PostOffice.is_obtainable(self, slot: Size) -> Bool {
+  any handle: Handle { @leads_to(handle, slot) }
+}

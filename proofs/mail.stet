@@ -19,3 +19,22 @@ proof fn appends_message<Body: Owned>(
     appends_message(letters[1..], enclosures[first.enclosure_count..], letter, sent)
   }
 }
+
+proof fn shares_out<Body: Owned>(letters: [Letter<Body>], enclosures: [Size], slot: Size) {
+  require enclosure_total(letters) == enclosures.size
+  claim enclosures.has(slot)
+    == any message in messages(letters, enclosures) { message.enclosed.has(slot) }
+
+  if letters.first() is some(first) {
+    shares_out(letters[1..], enclosures[first.enclosure_count..], slot)
+  }
+}
+
+proof fn encloses_its_copies<Body: Owned>(office: PostOffice<Body>, from: Size, slot: Size) {
+  claim office.encloses(from, slot)
+    == (from < office.network.endpoints.size and office.network.enclosures.items[from].has(slot))
+
+  if from < office.network.endpoints.size {
+    shares_out(office.network.letters.items[from], office.network.enclosures.items[from], slot)
+  }
+}
