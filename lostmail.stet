@@ -5,8 +5,8 @@ pub module
 
 part collector, network, rules, proofs/collecting, proofs/mail, proofs/obtaining, proofs/terms
 
-import ./internals/handles
-import ./internals/queues { Cursor, Pool, Queue }
+import ./handles
+import ./queues { Cursor, Pool, Queue }
 
 // One program's hold on an endpoint. Use it only with the PostOffice that it came from.
 pub type Handle = handles.Handle

@@ -2,12 +2,15 @@
 // steady flow of items needs no allocation, however many queues come and go.
 //
 // The claims describe each queue as a plain list, `items[number]`. Only proofs use the numbers.
+//
+// The names are `internal` because a `proved require` on a `pub` function would be proved again in
+// each user's release, for each type of body, along with most of the package's other claims.
 
 // The two ends of a chain of nodes. `last` means nothing while the queue is empty.
-pub type Queue { first: Size? = none, last: Size = 0 }
+internal type Queue { first: Size? = none, last: Size = 0 }
 
 // A position in a queue, for reading its items without removing them.
-pub type Cursor {
+internal type Cursor {
   at: Size?,
   pub readonly number: ProofOnly<Size>,
   pub readonly passed: ProofOnly<Int>,
@@ -16,7 +19,7 @@ pub type Cursor {
 // A node with no item is vacant, and its `next` is then the next vacant node.
 type Node<T: Owned> { item: T?, next: Size? }
 
-pub type Pool<T: Owned> {
+internal type Pool<T: Owned> {
   nodes: List<Node<T>>,
   first_vacant: Size?,
   pub readonly items: ProofOnly<List<List<T>>>,
@@ -33,11 +36,11 @@ pub type Pool<T: Owned> {
   // No node is lost.
   claim @nodes.size == @vacant.size + @items.sum(items => items.size)
 
-pub fn Queue.new() -> Queue { Queue {} }
+internal fn Queue.new() -> Queue { Queue {} }
 
-pub fn Queue.is_empty(self) -> Bool { @first is none }
+internal fn Queue.is_empty(self) -> Bool { @first is none }
 
-pub fn Pool.new() -> Pool<T> {
+internal fn Pool.new() -> Pool<T> {
   claim result.items.size == 0 and result.capacity() == 0
 
   Pool {
@@ -50,10 +53,10 @@ pub fn Pool.new() -> Pool<T> {
 }
 
 // How many items the pool can hold before it has to grow.
-pub fn Pool.capacity(self) -> Size { @nodes.size }
+internal fn Pool.capacity(self) -> Size { @nodes.size }
 
 // Gives the next number to a queue that's empty. This does nothing at run time.
-pub fn Pool.add_queue(edit self) {
+internal fn Pool.add_queue(edit self) {
   claim identical(@items, old @items + [[]])
   claim @chains == old @chains + [[]]
 
@@ -61,7 +64,7 @@ pub fn Pool.add_queue(edit self) {
   @chains = proof_only(@chains + [[]])
 }
 
-pub fn Pool.push(edit self, edit queue: Queue, _number: Size, take item: T) {
+internal fn Pool.push(edit self, edit queue: Queue, _number: Size, take item: T) {
   proved require @has_queue(_number, queue)
   claim identical(@items, (old @items).with_item_at(_number, old @items[_number] + [item]))
   claim @has_queue(_number, queue) and @keeps_other_queues(old self, _number)
@@ -84,7 +87,7 @@ pub fn Pool.push(edit self, edit queue: Queue, _number: Size, take item: T) {
   @chains = proof_only(@chains.with_item_at(_number, @chains[_number] + [at]))
 }
 
-pub fn Pool.pop(edit self, edit queue: Queue, _number: Size) -> T? {
+internal fn Pool.pop(edit self, edit queue: Queue, _number: Size) -> T? {
   proved require @has_queue(_number, queue)
   claim (result is none) == (old @items[_number].size == 0)
   claim if result is some(item) {
@@ -107,7 +110,7 @@ pub fn Pool.pop(edit self, edit queue: Queue, _number: Size) -> T? {
   node.item.take()
 }
 
-pub fn Pool.cursor(self, queue: Queue, _number: Size) -> Cursor {
+internal fn Pool.cursor(self, queue: Queue, _number: Size) -> Cursor {
   proved require @has_queue(_number, queue)
   claim @has_cursor(result) and result.number == _number and result.passed == 0
 
@@ -115,7 +118,7 @@ pub fn Pool.cursor(self, queue: Queue, _number: Size) -> Cursor {
 }
 
 // Returns the item at a cursor, and moves the cursor on.
-pub fn Pool.next<T: Owned + Copy>(self, edit cursor: Cursor) -> T? {
+internal fn Pool.next<T: Owned + Copy>(self, edit cursor: Cursor) -> T? {
   proved require @has_cursor(cursor)
   claim @has_cursor(cursor) and cursor.number == old cursor.number
   claim identical(result, @items[cursor.number].get(old cursor.passed))
@@ -128,18 +131,18 @@ pub fn Pool.next<T: Owned + Copy>(self, edit cursor: Cursor) -> T? {
 }
 
 // Whether `queue` has the ends of the queue with that number.
-pub spec fn Pool.has_queue(self, number: Int, queue: Queue) -> Bool {
+internal spec fn Pool.has_queue(self, number: Int, queue: Queue) -> Bool {
   0 <= number < @chains.size
     and queue.first == @chains[number].first()
     and (queue.first is none or @chains[number].last() == queue.last)
 }
 
-pub spec fn Pool.keeps_other_queues(self, before: Pool<T>, number: Int) -> Bool {
+internal spec fn Pool.keeps_other_queues(self, before: Pool<T>, number: Int) -> Bool {
   @chains.size == before.chains.size
     and every other in 0..@chains.size { other == number or @chains[other] == before.chains[other] }
 }
 
-pub spec fn Pool.has_cursor(self, cursor: Cursor) -> Bool {
+internal spec fn Pool.has_cursor(self, cursor: Cursor) -> Bool {
   cursor.number < @chains.size
     and 0 <= cursor.passed <= @chains[cursor.number].size
     and cursor.at == @chains[cursor.number].get(cursor.passed)
