@@ -107,6 +107,7 @@ fn Network.gather_from(edit self, slot: Size, _unsearched: ProofOnly<List<List<S
     decreases queue.size - rest.passed
 
     if @endpoints[enclosed].is_candidate() {
+      prove @tally(enclosed) < @endpoints[enclosed].in_transit
       position = @suspect(enclosed)
       @suspects[position].copies_inside += 1
     }

@@ -68,10 +68,14 @@ pub fn Table.remove(edit self, handle: Handle) -> Size? {
   }
 
   endpoint = try @get(handle)
-  @slots[handle.slot] = Slot { generation: handle.generation + 1, endpoint: none }
+  @slots[handle.slot].endpoint = none
+  advance(edit @slots[handle.slot].generation)
   @vacant.push(handle.slot)
   endpoint
 }
+
+// Moves on a number that's never reused. At one step a nanosecond, it overflows after 292 years.
+pub fn advance(edit serial: Int) { serial += 1 }
 
 // Whether a handle's slot has moved on to a later generation.
 pub spec fn Table.has_expired(self, handle: Handle) -> Bool {

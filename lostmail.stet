@@ -3,6 +3,12 @@
 
 pub module
 
+// `must only panic explicitly` can't go here. It passes, but then a user's release rejects the
+// guards in their PostOffice<Body>, since it won't use the claims for those. So each call
+// claims `never panics`, apart from `handles.advance`, which would take centuries to overflow.
+must be proved
+must terminate
+
 part collector, network, rules, proofs/collecting, proofs/mail, proofs/obtaining, proofs/terms
 
 import ./handles
@@ -103,6 +109,7 @@ pub type PostOffice<Body: Owned> {
   }
 
 pub fn PostOffice.new() -> PostOffice<Body> {
+  claim never panics
   claim result.open_count == 0 and every handle: Handle { not result.is_held(handle) }
 
   PostOffice { network: Network.new(), handles: handles.Table(), opened_count: 0, open_count: 0 }
@@ -110,6 +117,7 @@ pub fn PostOffice.new() -> PostOffice<Body> {
 
 // Returns a handle to each end of a new channel. What's sent with one is received with the other.
 pub fn PostOffice.open_channel(edit self) -> (Handle, Handle) {
+  claim never panics except [handles.advance]
   claim @has_issued(old self, [result.0, result.1]) and @open_count == old @open_count + 2
   claim @endpoint_of(result.0) is some(slot)
     and @endpoint_of(result.1) == partner(slot)
@@ -119,14 +127,17 @@ pub fn PostOffice.open_channel(edit self) -> (Handle, Handle) {
     and @id_of(partner(slot)) == EndpointId(old @opened_count + 1)
   claim @opened_count == old @opened_count + 2
 
-  slot = @network.open_pair(EndpointId(@opened_count), EndpointId(@opened_count + 1))
-  @opened_count += 2
+  first = EndpointId(@opened_count)
+  handles.advance(edit @opened_count)
+  slot = @network.open_pair(first, EndpointId(@opened_count))
+  handles.advance(edit @opened_count)
   @open_count += 2
   (@handles.add(slot), @handles.add(slot + 1))
 }
 
 // Returns another hold on the same endpoint, which has to be released too.
 pub fn PostOffice.duplicate(edit self, handle: Handle) -> Handle fails ReleasedHandle {
+  claim never panics
   claim fails == not (old self).is_held(handle)
   claim if fails { identical(self, old self) }
   claim if succeeds {
@@ -142,6 +153,7 @@ pub fn PostOffice.duplicate(edit self, handle: Handle) -> Handle fails ReleasedH
 // sender keeps its own handles, so to hand an endpoint over, release it afterward.
 pub fn PostOffice.send(edit self, handle: Handle, take body: Body, enclosed: [Handle] = [])
     fails PartnerClosed | ReleasedHandle {
+  claim never panics
   claim succeeds
     == (old @is_held(handle)
       and enclosed.all(each => (old self).is_held(each))
@@ -193,6 +205,7 @@ pub fn PostOffice.send(edit self, handle: Handle, take body: Body, enclosed: [Ha
 // Takes the oldest unread message, and never waits. If the partner has closed, its last message is
 // followed by one :partner_closed, and after that the queue stays empty.
 pub fn PostOffice.receive(edit self, handle: Handle) -> Delivery<Body> fails ReleasedHandle {
+  claim never panics
   claim fails == not (old self).is_held(handle)
   claim if fails { identical(self, old self) }
 
@@ -249,6 +262,7 @@ pub fn PostOffice.receive(edit self, handle: Handle) -> Delivery<Body> fails Rel
 // Gives up a hold. If it was the endpoint's last holder, the endpoint closes at once, and so does
 // any endpoint whose last holder was in the messages that this drops.
 pub fn PostOffice.release(edit self, handle: Handle) fails ReleasedHandle {
+  claim never panics except [handles.advance]
   claim fails == not (old self).is_held(handle)
   claim if fails { identical(self, old self) }
   claim if succeeds { @was_released(handle) and not @is_held(handle) }
@@ -276,6 +290,7 @@ pub fn PostOffice.release(edit self, handle: Handle) fails ReleasedHandle {
 
 // Closes every endpoint that no program could obtain, however many messages it received.
 pub fn PostOffice.collect(edit self) -> ignorable Collection {
+  claim never panics
   claim every slot: Size { @is_open(slot) == (old self).is_obtainable(slot) }
   claim @has_issued(old self, [])
   claim @network.has_closed(old @network, result.closed)
@@ -300,6 +315,7 @@ pub fn PostOffice.collect(edit self) -> ignorable Collection {
 }
 
 pub fn PostOffice.status(self, handle: Handle) -> Status fails ReleasedHandle {
+  claim never panics
   claim fails == not @is_held(handle)
   claim if succeeds and @endpoint_of(handle) is some(slot) {
     @is_open(slot)

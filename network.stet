@@ -92,6 +92,7 @@ fn Network.new() -> Network<Body> {
 }
 
 fn partner_of(slot: Size) -> Size {
+  proved require slot < Size.max_items()
   claim result == partner(slot)
 
   slot ^ 1
@@ -156,12 +157,13 @@ fn Network.post(edit self, to: Size, take letter: Letter<Body>) {
 
 // Queues a copy of `sent` on `to`.
 fn Network.enclose(edit self, to: Size, sent: Size) {
-  proved require @is_settled() and @is_open(to) and @handle_count(sent) > 0
+  proved require @is_settled() and @is_open(to) and 0 < @handle_count(sent) <= Size.max_items()
   claim @enclosures.items
     == (old @enclosures.items).with_item_at(to, old @enclosures.items[to] + [sent])
   claim @is_settled() and @keeps_states(old self)
   claim @adds(old self, sent, holders: 1, in_transit: 1)
 
+  prove @endpoints[sent].in_transit <= @enclosures.capacity()
   @endpoints[sent].holders += 1
   @endpoints[sent].in_transit += 1
   @enclosures.push(edit @endpoints[to].enclosures, to, sent)
@@ -209,6 +211,7 @@ fn Network.take_enclosure(edit self, slot: Size) -> Size? {
   claim if result is some(enclosed) and (old self).is_tracked() { @is_tracked_but(enclosed) }
 
   enclosed = try @enclosures.pop(edit @endpoints[slot].enclosures, slot)
+  prove @endpoints[enclosed].in_transit > 0 by { has_copies(old @enclosures.items, enclosed) }
   @endpoints[enclosed].in_transit -= 1
   enclosed
 }

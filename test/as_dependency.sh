@@ -1,0 +1,43 @@
+#!/bin/sh
+# Adds the package to a new project and releases that, with a body type that the package has never
+# seen. A change can pass every proof here and still have a user's release rejected.
+set -eu
+
+package=$PWD
+work=$(mktemp -d)
+trap 'rm -rf "$work"' EXIT
+
+fail() {
+  echo "$1" >&2
+  cat "$work/log" >&2
+  exit 1
+}
+
+cd "$work"
+stet new user tool empty >log 2>&1 || fail "couldn't create a project"
+cd user
+stet add "$package" local/lostmail >../log 2>&1 || fail "couldn't add the package"
+if grep -q -e 'of `panic`' -e 'may not terminate' ../log; then
+  fail "the user is warned of a call of panic, or of a loop that may not end"
+fi
+
+cat >src/main.stet <<'END'
+import local/lostmail { PostOffice }
+
+data Resize { width: F64, hints: Map<Text, Int> }
+
+fn main() {
+  var office = PostOffice<Resize>.new()
+  (peer, lost) = office.open_channel()
+  office.send(peer, Resize { width: 0.5, hints: Map() }, [lost])
+  office.release(office.duplicate(lost))
+  office.release(lost)
+  Console.print("closed {office.collect().closed.size}, leaving {office.status(peer).holders}")
+  if office.receive(peer) is :partner_closed { Console.print("the peer was told") }
+}
+END
+
+stet release >../log 2>&1 || fail "the user's release was rejected"
+out/main >../log 2>&1 || fail "the user's program failed"
+[ "$(cat ../log)" = "closed 1, leaving 1
+the peer was told" ] || fail "the user's program printed something else"
