@@ -11,6 +11,7 @@ must terminate
 
 part collector, network, rules, proofs/collecting, proofs/mail, proofs/obtaining, proofs/terms
 
+import cost
 import ./handles
 import ./queues { Cursor, Pool, Queue }
 
@@ -294,6 +295,11 @@ pub fn PostOffice.collect(edit self) -> ignorable Collection {
   claim every slot: Size { @is_open(slot) == (old self).is_obtainable(slot) }
   claim @has_issued(old self, [])
   claim @network.has_closed(old @network, result.closed)
+
+  // Its work depends only on the endpoints that are in transit and have no handle, and on their
+  // queues, however many others are open.
+  claim cost.steps() <= 10 * (old self).load_in_transit() + 10
+  claim result.examined <= (old @network).candidates().size
 
   collection = @network.collect()
   @open_count -= collection.closed.size

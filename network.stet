@@ -306,6 +306,7 @@ fn Network.close(edit self, slot: Size) {
 
   claim @keeps_suspects(old self) and @keeps_counts(old self)
   claim @open_total() == (old self).open_total() - 1
+  claim cost.steps() <= old @letters.items[slot].size + 1
 
   while @take_letter(slot) is not none {
     invariant @keeps_states(old self) and @keeps_suspects(old self) and @keeps_counts(old self)
@@ -313,6 +314,7 @@ fn Network.close(edit self, slot: Size) {
       other == slot or identical(@letters.items[other], old @letters.items[other])
     }
 
+    invariant cost.steps() + @letters.items[slot].size <= old @letters.items[slot].size
     decreases @letters.items[slot].size
   }
 

@@ -103,6 +103,39 @@ spec fn Network.has_closed(self, before: Network<Body>, ids: [EndpointId]) -> Bo
     }
 }
 
+spec fn Network.candidates(self) -> [Int] {
+  claim every slot, endpoint in @endpoints {
+    if endpoint.is_candidate() { result.has(slot) }
+  }
+
+  range_list(0, @endpoints.size)
+    .filter(slot => @endpoints.get(slot) is some(endpoint) and endpoint.is_candidate())
+}
+
+// The work that a collection may spend on each endpoint, which is none unless it's a candidate.
+spec fn Network.loads(self) -> [Int] {
+  claim result.size == @endpoints.size and every slot, load in result { load == @load(slot) }
+
+  range_list(0, @endpoints.size).map(slot => @load(slot))
+}
+
+spec fn Network.load(self, slot: Int) -> Int {
+  if 0 <= slot < @endpoints.size and @endpoints[slot].is_candidate() {
+    1 + @letters.items[slot].size + @enclosures.items[slot].size
+  } else {
+    0
+  }
+}
+
+// Each suspect's load is still unspent.
+spec fn Network.can_pay(self, unspent: [Int], loads: [Int]) -> Bool {
+  unspent.size == @endpoints.size
+    and loads.size == @endpoints.size
+    and every slot, left in unspent {
+      left >= 0 and if @is_suspect(slot) { left == loads[slot] }
+    }
+}
+
 proof fn has_copies(queues: [List<Size>], slot: Size) {
   claim copies(queues, slot) >= 0
   claim (copies(queues, slot) > 0) == any from in 0..queues.size { queues[from].has(slot) }
@@ -112,6 +145,15 @@ proof fn suspects_fit<Body: Owned>(network: Network<Body>) {
   claim network.suspects.size <= network.endpoints.size
 
   pigeonhole_in_range(network.suspects, suspect => suspect.slot, 0, network.endpoints.size)
+}
+
+proof fn suspects_are_few<Body: Owned>(gathered: Network<Body>, before: Network<Body>) {
+  require gathered.suspects_are_candidates(), gathered.keeps_counts(before)
+  claim gathered.suspects.size <= before.candidates().size
+
+  prove every suspect in gathered.suspects { before.endpoints[suspect.slot].is_candidate() }
+
+  pigeonhole(gathered.suspects, suspect => Int(suspect.slot), before.candidates())
 }
 
 spec fn is_settled_at<Body: Owned>(network: Network<Body>, slot: Int) -> Bool {
