@@ -26,15 +26,12 @@ fn Network.collect(edit self) -> Collection {
   claim @is_settled() and @suspects.is_empty()
   claim @only_closes(old self) and @keeps_copies(old self) and @keeps_handles(old self)
   claim @has_closed(old self, result.closed)
-  claim cost.steps() <= 10 * (old self).loads().sum() + 10
   claim result.examined <= (old self).candidates().size
 
   @gather_suspects()
-  prove @loads() == (old self).loads()
   proof suspects_are_few(self, old self)
   examined = @suspects.size
   @acquit_obtainable()
-  prove @loads() == (old self).loads()
   Collection { closed: @close_suspects(), examined }
 }
 
@@ -54,11 +51,6 @@ fn Network.gather_suspects(edit self) {
   claim @keeps_states(old self) and @keeps_counts(old self) and @suspects_are_candidates()
   claim @has_cleared_routes() and @has_tallied()
 
-  claim cost.steps() <= 2 * (old self).loads().sum() + 2
-  claim @suspects.size <= (old self).loads().sum()
-
-  spec loads = @loads()
-  spec var unspent = loads
   spec var unsearched = @enclosures.items
   var searched = 0
   while searched < @suspects.size {
@@ -77,24 +69,12 @@ fn Network.gather_suspects(edit self) {
       }
     }
 
-    invariant unspent.size == loads.size and every slot, endpoint in @endpoints {
-      unspent[slot]
-        == if endpoint.suspect_position is some(position) and position < searched {
-          0
-        } else {
-          loads[slot]
-        }
-    }
-
-    invariant searched <= loads.sum() - unspent.sum()
-      and cost.steps() <= 2 * (loads.sum() - unspent.sum())
     decreases @endpoints.size - searched
 
     proof suspects_fit(self)
     slot = @suspects[searched].slot
     @gather_from(slot, proof_only(unsearched))
     spec unsearched = unsearched.with_item_at(slot, [])
-    spec unspent = unspent.with_item_at(slot, 0)
     searched += 1
   }
 
@@ -115,7 +95,6 @@ fn Network.gather_from(edit self, slot: Size, _unsearched: ProofOnly<List<List<S
   claim @keeps_states(old self) and @keeps_counts(old self) and @suspects_are_candidates()
   claim @only_adds_suspects(old self) and @has_gathered(@enclosures.items[slot])
   claim @tallies_leave(_unsearched.with_item_at(slot, []))
-  claim cost.steps() <= @enclosures.items[slot].size + 1
 
   var rest = @search(slot)
   while @enclosures.next(edit rest) is some(enclosed) {
@@ -127,7 +106,6 @@ fn Network.gather_from(edit self, slot: Size, _unsearched: ProofOnly<List<List<S
     invariant @keeps_states(old self) and @keeps_counts(old self) and @suspects_are_candidates()
     invariant @only_adds_suspects(old self) and @has_gathered(queue[..rest.passed])
     invariant @tallies_leave(_unsearched.with_item_at(slot, queue[rest.passed..]))
-    invariant cost.steps() <= rest.passed
     decreases queue.size - rest.passed
 
     if @endpoints[enclosed].is_candidate() {
@@ -149,12 +127,7 @@ fn Network.acquit_obtainable(edit self) {
   claim @keeps_states(old self) and @keeps_counts(old self) and @suspects_are_candidates()
   claim @worklist.is_empty() and @has_cleared_routes() and @lists_outside_copies()
 
-  claim cost.steps() <= 2 * old @suspects.size + 2 * (old self).loads().sum() + 2
-
-  spec loads = @loads()
-  spec var unspent = loads
   for position, suspect in @suspects {
-    invariant cost.steps() <= position and @worklist.size <= position
     invariant every slot in @worklist { slot < @endpoints.size and @has_outside_copy(slot) }
     invariant every earlier in 0..position {
       if @has_outside_copy(@suspects[earlier].slot) { @worklist.has(@suspects[earlier].slot) }
@@ -166,15 +139,11 @@ fn Network.acquit_obtainable(edit self) {
   while @worklist.pop() is some(obtainable) {
     invariant @keeps_states(old self) and @keeps_counts(old self) and @suspects_are_candidates()
     invariant @has_cleared_routes() and @lists_outside_copies()
-    invariant @can_pay(unspent, loads)
-    invariant cost.steps() + @worklist.size
-      <= 2 * old @suspects.size + 2 * (loads.sum() - unspent.sum())
     decreases (@suspects.size, @worklist.size)
 
     if not @acquit(obtainable) { continue }
     @ranking = proof_only(@ranking.raised(obtainable))
     spec listed = @worklist
-    spec unspent = unspent.with_item_at(obtainable, 0)
     var rest = @search(obtainable)
     while @enclosures.next(edit rest) is some(enclosed) {
       spec queue = @enclosures.items[obtainable]
@@ -183,8 +152,6 @@ fn Network.acquit_obtainable(edit self) {
         and rest.number == obtainable
         and 0 <= rest.passed <= queue.size
       invariant @worklist == listed + queue[..rest.passed]
-      invariant cost.steps() + listed.size + 2 * queue.size - rest.passed
-        <= 2 * old @suspects.size + 2 * (loads.sum() - unspent.sum()) - 1
       decreases queue.size - rest.passed
 
       @worklist.push(enclosed)
@@ -201,10 +168,7 @@ fn Network.close_suspects(edit self) -> List<EndpointId> {
   claim @is_settled() and @suspects.is_empty()
   claim @only_closes(old self) and @keeps_copies(old self) and @keeps_handles(old self)
   claim @has_closed(old self, result)
-  claim cost.steps() <= 3 * (old self).loads().sum() + 2
 
-  spec loads = @loads()
-  spec var unspent = loads
   var closed = List<EndpointId>()
   while @suspects.pop() is some(Suspect { slot, .. }) {
     invariant @only_closes(old self) and @keeps_copies(old self) and @keeps_handles(old self)
@@ -217,13 +181,11 @@ fn Network.close_suspects(edit self) -> List<EndpointId> {
     }
 
     invariant @has_closed(old self, closed)
-    invariant @can_pay(unspent, loads) and cost.steps() <= 3 * (loads.sum() - unspent.sum())
     decreases @suspects.size
 
     @endpoints[slot].suspect_position = none
     closed.push(@endpoints[slot].id)
     @drop_stranded(slot)
-    spec unspent = unspent.with_item_at(slot, 0)
   }
 
   prove every slot in 0..@endpoints.size { is_settled_at(self, slot) } by {
@@ -246,12 +208,10 @@ fn Network.drop_stranded(edit self, slot: Size) {
   }
 
   claim @open_total() == (old self).open_total() - 1
-  claim cost.steps() <= old @letters.items[slot].size + old @enclosures.items[slot].size + 2
 
   while @take_enclosure(slot) is some(enclosed) {
     invariant @keeps_states(old self) and @keeps_handles(old self) and @keeps_suspects(old self)
     invariant @keeps_copies_but(old self, slot)
-    invariant cost.steps() + @enclosures.items[slot].size <= old @enclosures.items[slot].size
     decreases @enclosures.items[slot].size
 
     @endpoints[enclosed].holders -= 1

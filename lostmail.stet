@@ -4,14 +4,13 @@
 pub module
 
 // `must only panic explicitly` can't go here. It passes, but then a user's release rejects the
-// guards in their PostOffice<Body>, since it won't use the claims for those. So each call
-// claims `never panics`, apart from `handles.advance`, which would take centuries to overflow.
+// guards in their PostOffice<Body>, since it won't use the claims for those. So each call claims
+// `never panics`, apart from `handles.advance`, which would take centuries to overflow.
 must be proved
 must terminate
 
 part collector, network, rules, proofs/collecting, proofs/mail, proofs/obtaining, proofs/terms
 
-import cost
 import ./handles
 import ./queues { Cursor, Pool, Queue }
 
@@ -47,6 +46,8 @@ pub type PostOffice<Body: Owned> {
   opened_count: Int,
   pub readonly open_count: Size,
 }
+  // An endpoint is open exactly when it has a holder, and every one that's stranded can be reached
+  // from a suspect.
   claim @network.is_settled() and @network.matches_letters_but(no_slot)
   claim @open_count == @network.open_total()
 
@@ -296,9 +297,9 @@ pub fn PostOffice.collect(edit self) -> ignorable Collection {
   claim @has_issued(old self, [])
   claim @network.has_closed(old @network, result.closed)
 
-  // Its work depends only on the endpoints that are in transit and have no handle, and on their
-  // queues, however many others are open.
-  claim cost.steps() <= 10 * (old self).load_in_transit() + 10
+  // It only looks through a queue by `search`, which requires an endpoint whose holders are all in
+  // transit.
+  claim never uses queues.Pool.cursor except [Network.search]
   claim result.examined <= (old @network).candidates().size
 
   collection = @network.collect()

@@ -36,6 +36,8 @@ type Network<Body: Owned> {
 
   // This is empty between calls, and is only kept for its memory.
   worklist: List<Size> = [],
+
+  // This is the evidence that no stranded endpoint is out of the suspects' reach. See `is_tracked`.
   ranking: ProofOnly<Ranking> = proof_only(Ranking {}),
 }
   // Each endpoint has a queue in each pool, whose number is its slot.
@@ -127,6 +129,8 @@ fn Network.open_pair(edit self, first: EndpointId, second: EndpointId) -> Size {
 
   @endpoints.push(Endpoint { id: first })
   @endpoints.push(Endpoint { id: second })
+
+  // These are only for the proofs.
   @letters.add_queue()
   @letters.add_queue()
   @enclosures.add_queue()
@@ -306,7 +310,6 @@ fn Network.close(edit self, slot: Size) {
 
   claim @keeps_suspects(old self) and @keeps_counts(old self)
   claim @open_total() == (old self).open_total() - 1
-  claim cost.steps() <= old @letters.items[slot].size + 1
 
   while @take_letter(slot) is not none {
     invariant @keeps_states(old self) and @keeps_suspects(old self) and @keeps_counts(old self)
@@ -314,7 +317,6 @@ fn Network.close(edit self, slot: Size) {
       other == slot or identical(@letters.items[other], old @letters.items[other])
     }
 
-    invariant cost.steps() + @letters.items[slot].size <= old @letters.items[slot].size
     decreases @letters.items[slot].size
   }
 

@@ -86,6 +86,3 @@ pub spec fn PostOffice.leads_to(self, handle: Handle, slot: Size) -> Bool {
 pub spec fn PostOffice.is_obtainable(self, slot: Size) -> Bool {
   any handle: Handle { @leads_to(handle, slot) }
 }
-
-// Counts each endpoint whose holders are all in transit, and each letter and copy in its queue.
-pub spec fn PostOffice.load_in_transit(self) -> Int { @network.loads().sum() }

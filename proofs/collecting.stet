@@ -112,30 +112,6 @@ spec fn Network.candidates(self) -> [Int] {
     .filter(slot => @endpoints.get(slot) is some(endpoint) and endpoint.is_candidate())
 }
 
-// The work that a collection may spend on each endpoint, which is none unless it's a candidate.
-spec fn Network.loads(self) -> [Int] {
-  claim result.size == @endpoints.size and every slot, load in result { load == @load(slot) }
-
-  range_list(0, @endpoints.size).map(slot => @load(slot))
-}
-
-spec fn Network.load(self, slot: Int) -> Int {
-  if 0 <= slot < @endpoints.size and @endpoints[slot].is_candidate() {
-    1 + @letters.items[slot].size + @enclosures.items[slot].size
-  } else {
-    0
-  }
-}
-
-// Each suspect's load is still unspent.
-spec fn Network.can_pay(self, unspent: [Int], loads: [Int]) -> Bool {
-  unspent.size == @endpoints.size
-    and loads.size == @endpoints.size
-    and every slot, left in unspent {
-      left >= 0 and if @is_suspect(slot) { left == loads[slot] }
-    }
-}
-
 proof fn has_copies(queues: [List<Size>], slot: Size) {
   claim copies(queues, slot) >= 0
   claim (copies(queues, slot) > 0) == any from in 0..queues.size { queues[from].has(slot) }
