@@ -180,6 +180,7 @@ fn Network.close_suspects(edit self) -> List<EndpointId> {
       }
     }
 
+    // The result lists just what has closed so far.
     invariant @has_closed(old self, closed)
     decreases @suspects.size
 

@@ -167,7 +167,6 @@ fn Network.enclose(edit self, to: Size, sent: Size) {
   claim @is_settled() and @keeps_states(old self)
   claim @adds(old self, sent, holders: 1, in_transit: 1)
 
-  prove @endpoints[sent].in_transit <= @enclosures.capacity()
   @endpoints[sent].holders += 1
   @endpoints[sent].in_transit += 1
   @enclosures.push(edit @endpoints[to].enclosures, to, sent)
@@ -250,7 +249,6 @@ fn Network.drop_handle(edit self, slot: Size) -> Size {
       and @lists_unheld()
       and @only_closes(old self)
       and @keeps_copies(old self)
-    invariant @drops_handle(old self, slot)
     invariant closed_count == (old self).open_total() - @open_total()
     decreases @open_total()
 

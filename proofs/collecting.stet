@@ -127,8 +127,6 @@ proof fn suspects_are_few<Body: Owned>(gathered: Network<Body>, before: Network<
   require gathered.suspects_are_candidates(), gathered.keeps_counts(before)
   claim gathered.suspects.size <= before.candidates().size
 
-  prove every suspect in gathered.suspects { before.endpoints[suspect.slot].is_candidate() }
-
   pigeonhole(gathered.suspects, suspect => Int(suspect.slot), before.candidates())
 }
 

@@ -15,7 +15,6 @@ proof fn appends_message<Body: Owned>(
   )
 
   if letters.first() is some(first) {
-    prove (letters + [letter])[1..] == letters[1..] + [letter]
     appends_message(letters[1..], enclosures[first.enclosure_count..], letter, sent)
   }
 }

@@ -87,7 +87,4 @@ proof fn was_obtainable<Body: Owned>(
 
   steps = Steps { count: after.network.ranking.ranks[slot] }
   is_reached(before, after, slot, steps.count)
-  prove every handle: Handle {
-    if before.leads_within(handle, slot, steps.count) { before.leads_to(handle, slot) }
-  }
 }
