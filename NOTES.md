@@ -15,7 +15,10 @@
 3. Each surviving peer gets exactly one notice when its partner closes, and none before.
 4. Collection examines only endpoints in transit, however many others are open.
 5. Messages arrive once each, in the order sent, with the endpoints that were put in them.
-6. A released handle never works again, and a refused call changes nothing.
+6. A handle works until it's released, and never again. A refused call changes nothing.
+7. An endpoint's holders are its handles plus its copies in unread messages, and it closes as soon
+   as it has none.
+8. A closed endpoint's unread messages are dropped, and their memory is reused.
 
 ## Other rules
 - The notice comes after the messages that the partner sent before it closed. If the peer is in

@@ -65,17 +65,44 @@ test/scale.stet printed these times on one core of a development machine, and pe
 | Send, receive and release an endpoint | 32 ns |
 
 ## What's proved and what's tested
-**Proved,** for calls that return (the proofs are checked with Int and Text as the body):
-- A released handle never works again, whatever is called later.
-- A refused call changes nothing.
-- A call is refused exactly when `status` would refuse one of its handles, or when it's a send and
-  `status` says that the partner has closed.
+**Proved,** for any sequence of calls. The claims are in lostmail.stet, and rules.stet defines their
+terms.
+- After `collect`, an endpoint is open exactly if a program held it or could have obtained it by
+  receiving, in any number of steps. The ids that it returns are those of the endpoints it closed.
+- `release` never closes an endpoint that could be obtained from another handle, and no other call
+  closes any. An endpoint with no holders is closed by the time that the call returns.
+- Messages arrive once each, in the order sent, with their bodies and endpoints. An endpoint that
+  stays open loses none, and a closed one keeps none.
+- `receive` gives the notice exactly when the partner has closed, the queue is empty, and that
+  endpoint hasn't had it yet.
+- A collection only searches the queues of endpoints whose holders are all in transit, and
+  `examined` is never more than the number of those.
+- A handle holds the same endpoint until it's released, and never works again afterward. No handle
+  exists but those that the calls return.
+- An endpoint's holders are its handles plus its copies in unread messages. `status` and
+  `open_count` are right, and a new endpoint gets an id that no other has had.
+- A call is refused exactly when one of its handles isn't held, or when it's a send and the partner
+  has closed. A refused call changes nothing.
+- Room for endpoints, handles and messages is only added when none is free. A closed endpoint's
+  slot is free once its partner has closed too.
+- Every call ends, and none panics, unless 2^63 endpoints have been opened or 2^63 handles released.
+
+**Where the proofs stop:**
+- They're checked with Int and Text as the body. They leave out running out of memory, and any
+  cleanup that a body runs when it's dropped.
+- A handle from another office can't corrupt this one, but it may be taken for one of its own.
+- `stet add` says that the package has 38 unproved guards, since it doesn't use the claims. Those
+  tests are still made at run time, but only the one on 2^63 can fail. lostmail.stet says why it has
+  no `must only panic explicitly`.
 
 **Only tested:**
-- Which endpoints survive and which close, that each peer gets one notice, the order and contents of
-  messages, and the counts. These are compared with a plain model, which finds the survivors by
-  reading all the mail, on generated calls and on every way to queue three endpoints on one another.
-- That a handle works until it's released, and that `status` gives the right answers.
-- That collection examines only endpoints in transit. One test booby-traps 10,000 others, and
-  another times it among a million.
-- That no call panics. Indexes and counts are checked at run time.
+- How long calls take. That includes a collection spending no time on other endpoints, or on those
+  that it has already cleared. One test booby-traps 10,000 others, and another times a collection
+  among a million.
+- That `examined` is the real number of queues searched.
+- That `release` leaves a stranded loop open until it's collected.
+- That a dropped message's body is freed at once, and has its cleanup run.
+- That another project can add the package and release with a body type of its own.
+
+The tests also compare every call with a plain model, which finds the survivors by reading all the
+mail, on generated calls and on every way to queue three endpoints on one another.
