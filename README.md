@@ -80,7 +80,7 @@ terms.
 - A handle holds the same endpoint until it's released, and never works again afterward. No handle
   exists but those that the calls return.
 - An endpoint's holders are its handles plus its copies in unread messages. `status` and
-  `open_count` are right, and a new endpoint gets an id that no other has had.
+  `open_count` are right. Ids count up from 0, so a new endpoint gets one that no other has had.
 - A call is refused exactly when one of its handles isn't held, or when it's a send and the partner
   has closed. A refused call changes nothing.
 - Room for endpoints, handles and messages is only added when none is free. A closed endpoint's

@@ -54,9 +54,11 @@ pub type PostOffice<Body: Owned> {
   // An endpoint's holders are its handles plus its copies in transit.
   claim every slot: Size { @handles.count_for(slot) == @network.handle_count(slot) }
 
-  // No two endpoints have the same id.
+  // No two endpoints have the same id, even if one closed long ago, since the next id never goes
+  // back.
   claim every endpoint in @network.endpoints { Int(endpoint.id) < @opened_count }
   claim @network.endpoints.all_distinct(endpoint => endpoint.id)
+  claim every pub method except [open_channel] { @opened_count == old @opened_count }
 
   // A handle holds the same endpoint until it's released.
   claim every pub method except [release] {
@@ -112,6 +114,7 @@ pub type PostOffice<Body: Owned> {
 
 pub fn PostOffice.new() -> PostOffice<Body> {
   claim never panics
+  claim result.opened_count == 0
   claim result.open_count == 0 and every handle: Handle { not result.is_held(handle) }
 
   PostOffice { network: Network.new(), handles: handles.Table(), opened_count: 0, open_count: 0 }

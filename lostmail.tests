@@ -182,6 +182,16 @@ test "both ends of a channel can be stranded in each other's queues" {
   expect office.open_count == 0 and office.network.vacant_pairs == [0]
 }
 
+test "an id isn't reused, even after a collection has emptied the office" {
+  var office = PostOffice<Text>.new()
+  (peer, lost) = office.open_channel()
+  office.hand_over(peer, "yourself", lost)
+  office.release(peer)
+  expect office.collect().closed_numbers() == [1] and office.open_count == 0
+  (left, right) = office.open_channel()
+  expect office.status(left).id == EndpointId(2) and office.status(right).id == EndpointId(3)
+}
+
 test "what's sent to a stranded queue goes with it, unless it's also held elsewhere" {
   var office = PostOffice<Text>.new()
   (peer, lost) = office.open_channel()
