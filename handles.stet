@@ -12,7 +12,11 @@ pub type Table { slots: List<Slot>, vacant: List<Size> }
   claim every slot in @vacant { slot < @slots.size }
   claim every at, slot in @slots { @vacant.count_of(at) == Int(slot.endpoint is none) }
 
+  // Only `add` changes how much room it has.
+  claim every method except [add] { @capacity() == (old self).capacity() }
+
 pub fn Table.new() -> Table {
+  claim result.capacity() == 0
   claim every handle: Handle { result.get(handle) is none }
   claim every endpoint: Size { result.count_for(endpoint) == 0 }
 
@@ -36,7 +40,7 @@ pub fn Table.add(edit self, endpoint: Size) -> Handle {
   }
 
   // It only grows when it's full.
-  claim @capacity() == (old self).capacity() or (old self).is_full()
+  claim @capacity() == (old self).capacity() + Int((old self).is_full())
 
   if @vacant.pop() is some(slot) {
     @slots[slot].endpoint = endpoint

@@ -36,6 +36,11 @@ internal type Pool<T: Owned> {
   // No node is lost.
   claim @nodes.size == @vacant.size + @items.sum(items => items.size)
 
+  // It only grows when it's full.
+  claim every method {
+    @capacity() == max((old self).capacity(), @items.sum(items => items.size))
+  }
+
 internal fn Queue.new() -> Queue { Queue {} }
 
 internal fn Queue.is_empty(self) -> Bool { @first is none }
@@ -68,9 +73,6 @@ internal fn Pool.push(edit self, edit queue: Queue, _number: Size, take item: T)
   proved require @has_queue(_number, queue)
   claim identical(@items, (old @items).with_item_at(_number, old @items[_number] + [item]))
   claim @has_queue(_number, queue) and @keeps_other_queues(old self, _number)
-
-  // It only grows when it's full.
-  claim @capacity() == max((old self).capacity(), @items.sum(items => items.size))
 
   @items = proof_only(@items.with_item_at(_number, @items[_number] + [item]))
   at = @first_vacant else @nodes.size
