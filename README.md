@@ -59,7 +59,7 @@ test/scale.stet printed these times on one core of a development machine, and pe
 
 | Job | Time |
 |-|-|
-| Build, strand and collect a loop of 10, with or without a million other endpoints open | 0.5 µs |
+| Build, keep, strand and collect a loop of 10, with or without a million other endpoints open | 0.7 µs |
 | Collect a loop of a million endpoints | 25 ms |
 | Send and receive a message | 12 ns |
 | Send, receive and release an endpoint | 32 ns |

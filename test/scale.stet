@@ -1,6 +1,6 @@
 // Runs the package on a million endpoints, checks the answers, and prints how long each job took.
 
-import lostmail { Handle, PostOffice }
+import lostmail { Collection, Handle, PostOffice }
 
 const million = 1_000_000
 
@@ -39,20 +39,26 @@ fn check_notices(edit office: PostOffice<Int>, peers: [Handle]) {
   }
 }
 
-// Returns the time that it takes to build, strand and collect 100 loops of 10, one at a time. It's
-// the best of several tries, so that a busy machine doesn't count.
+// Builds a loop of 10, and collects while it survives, when there's nothing new, and once it's
+// stranded. Those take different paths through the collector.
+fn small_loop(edit office: PostOffice<Int>) {
+  (first, peers) = nest(edit office, 10, is_loop: true)
+  insist(office.collect() == Collection { closed: [], examined: 9 }, "that the loop survives")
+  insist(office.collect() == Collection { closed: [], examined: 0 }, "nothing to do")
+  office.release(first)
+  collection = office.collect()
+  insist(collection.examined == 10 and collection.closed.size == 10, "just the loop")
+  check_notices(edit office, peers)
+  for peer in peers { office.release(peer) }
+}
+
+// Returns the time for 100 of those. It's the best of several tries, so that a busy machine doesn't
+// count.
 fn time_small_loops(edit office: PostOffice<Int>) -> Duration {
   var best = 1h
   for _ in 0..10 {
     start = Clock.monotonic()
-    for _ in 0..100 {
-      (first, peers) = nest(edit office, 10, is_loop: true)
-      office.release(first)
-      collection = office.collect()
-      insist(collection.examined == 10 and collection.closed.size == 10, "just the loop")
-      for peer in peers { office.release(peer) }
-    }
-
+    for _ in 0..100 { small_loop(edit office) }
     best = min(best, Clock.monotonic() - start)
   }
 
@@ -62,12 +68,15 @@ fn time_small_loops(edit office: PostOffice<Int>) -> Duration {
 fn small_loops_in_a_crowd() {
   var office = PostOffice<Int>.new()
   alone = time_small_loops(edit office)
-  for _ in 0..million / 2 { _ = office.open_channel() }
+
+  // Half of the crowd is held. The other half is in transit, where the loops don't lead to it.
+  _ = nest(edit office, million / 2, is_loop: false)
+  office.collect()
   crowded = time_small_loops(edit office)
   Console.print("100 loops of 10: {alone.micros()} us alone, {crowded.micros()} us in a crowd")
 
-  // Even a glance at each open endpoint would make it hundreds of times slower.
-  insist(crowded < alone * 10, "that open endpoints don't slow a collection")
+  // Even a glance at each of them would make it hundreds of times slower.
+  insist(crowded < alone * 10, "that other endpoints don't slow a collection")
 }
 
 fn long_loop() {
