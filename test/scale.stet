@@ -114,9 +114,26 @@ fn busy_channel() {
   })
 }
 
+fn wide_messages() {
+  var office = PostOffice<Int>.new()
+  (peer, lost) = office.open_channel()
+  timed("pass, then strand, a million copies in one message", () => {
+    office.send(peer, 0, List.filled(million, lost))
+    :message(_, arrived) = office.receive(lost) else fail WrongAnswer { expected: "the message" }
+    office.send(peer, 1, arrived)
+    insist(office.status(lost).holders == 2 * million + 1, "a holder for each handle and copy")
+    for each in arrived { office.release(each) }
+    office.release(lost)
+    insist(office.collect().closed.size == 1, "that its own copies don't keep it open")
+  })
+
+  check_notices(edit office, [peer])
+}
+
 fn main() {
   small_loops_in_a_crowd()
   long_loop()
   long_chain()
   busy_channel()
+  wide_messages()
 }

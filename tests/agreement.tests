@@ -102,11 +102,15 @@ fn Twins.finish(edit self) {
   expect @office.open_count == 0
 }
 
+// The model takes quadratic time in the number of handles, so test/scale.stet has the wide
+// messages.
+type Picks = List<u8> where it.size <= 32
+
 // A number picks one of the holds in use. But `enclose_any` may pick one that was released.
 type Step =
   | open
   | duplicate(u8)
-  | send(u8, List<u8>)
+  | send(u8, Picks)
   | hand_over(u8, u8)
   | enclose_any(u8, u8)
   | receive(u8)
