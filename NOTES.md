@@ -6,6 +6,10 @@
 - **Who gets the notice if several programs hold the surviving peer?** The spec gives one notice to
   each peer, so it goes to whichever holder reads it first, as a message does.
 - **When does collection run?** The spec doesn't say, so it runs only when the caller asks.
+- **May a collection search the same survivors again?** It does whenever a new suspect leads to
+  them. They're in transit, so the spec allows it, but collecting after every release can take
+  quadratic time in all. Avoiding that would take a link from each endpoint back to the queues that
+  it's in, which every send and receive would have to keep up.
 
 ## Rules that must always hold
 1. An endpoint that any program holds, or could obtain by receiving, however many steps that takes,

@@ -52,8 +52,13 @@ and counts the copies that it passes. An endpoint with a copy that wasn't counte
 from outside the group, so it survives, along with all that its queue leads to. The rest are closed.
 
 So a collection's time depends only on those endpoints and their queues, and it takes next to none
-if nothing has been released since the last one. The other calls take amortized constant time for
-each message and endpoint that they move or drop. Memory is reused, but never shrinks.
+if nothing has been released since the last one. But an endpoint that survived is searched again
+each time that a new suspect leads to it. So if you nest endpoints deeply, collect after a batch of
+releases and not after each: a chain of 40,000 that's collected each time it's wrapped in one more
+takes 19 s in all.
+
+The other calls take amortized constant time for each message and endpoint that they move or drop.
+Memory is reused, but never shrinks.
 
 test/scale.stet printed these times on one core of a development machine, and peaked at 280 MB:
 
@@ -75,8 +80,9 @@ terms.
   stays open loses none, and a closed one keeps none.
 - `receive` gives the notice exactly when the partner has closed, the queue is empty, and that
   endpoint hasn't had it yet.
-- A collection only searches the queues of endpoints whose holders are all in transit, and
-  `examined` is never more than the number of those.
+- A collection only starts a search on the queue of an endpoint whose holders are all in transit,
+  and `examined` is never more than the number of those. That it looks at the others in no other way
+  is only tested.
 - A handle holds the same endpoint until it's released, and never works again afterward. No handle
   exists but those that the calls return.
 - An endpoint's holders are its handles plus its copies in unread messages. `status` and
@@ -96,9 +102,8 @@ terms.
   no `must only panic explicitly`.
 
 **Only tested:**
-- How long calls take. That includes a collection spending no time on other endpoints, or on those
-  that it has already cleared. One test booby-traps 10,000 others, and another times a collection
-  among a million.
+- How long calls take. That includes a collection spending no time on endpoints that no suspect
+  leads to. One test booby-traps 10,000 others, and another times collections among a million.
 - That `examined` is the real number of queues searched.
 - That `release` leaves a stranded loop open until it's collected.
 - That a dropped message's body is freed at once, and has its cleanup run.

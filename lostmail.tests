@@ -254,16 +254,21 @@ test "memory is reused, whether a message is read, dropped by a release or colle
   }
 }
 
-test "a collection examines neither open endpoints nor those that it has already cleared" {
+test "a collection examines just the suspects, and what's in transit behind them" {
   var office = PostOffice<Text>.new()
   for _ in 0..5000 { _ = office.open_channel() }
-  (sender, _) = office.open_channel()
+  (sender, inbox) = office.open_channel()
   (first, second) = office.open_channel()
   office.hand_over(sender, "waiting", first)
   expect office.collect() == Collection { closed: [], examined: 1 }
   office.hand_over(sender, "waiting too", second)
   expect office.collect() == Collection { closed: [], examined: 1 }
   expect office.collect() == Collection { closed: [], examined: 0 }
+
+  // Those two survived, but they're searched again when a new suspect leads to them.
+  (outer_sender, _) = office.open_channel()
+  office.hand_over(outer_sender, "both inside", inbox)
+  expect office.collect() == Collection { closed: [], examined: 3 }
 }
 
 // This doesn't rely on the collector's own count of what it examined.
