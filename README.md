@@ -39,9 +39,15 @@ A `Handle` is one program's hold on an endpoint. When a program exits, release i
 | `status(handle)` | Returns the endpoint's id, its total holders, its copies in transit, and whether its partner is open. |
 | `open_count` | The number of open endpoints. |
 
-A call that's given a released handle fails with `ReleasedHandle`. Use a handle only with the office
-that it came from, since nothing checks that. Only `enclosed` puts an endpoint in transit, and a
-handle inside a body still counts as held by a program.
+A call that's given a released handle fails with `ReleasedHandle`. A send that fails drops its body,
+so if you can't afford to lose one, ask `status` first.
+
+Nothing checks for these two mistakes:
+- **Using a handle with another office.** It's likely to be taken for one of that office's own, and
+  so to read or close the wrong endpoint. A copy of an office only shares the handles that were
+  issued before it was made.
+- **Putting a handle in a body.** Only `enclosed` puts an endpoint in transit. One in a body still
+  counts as held by a program, so if that message is never read, the endpoint never closes.
 
 demo/main.stet is a program that simulates a small desktop in which two windows strand each other.
 
@@ -88,7 +94,7 @@ terms.
 - An endpoint's holders are its handles plus its copies in unread messages. `status` and
   `open_count` are right. Ids count up from 0, so a new endpoint gets one that no other has had.
 - A call is refused exactly when one of its handles isn't held, or when it's a send and the partner
-  has closed. A refused call changes nothing.
+  has closed. A refused call changes nothing in the office.
 - Room for endpoints, handles and messages is only added when none is free. A closed endpoint's
   slot is free once its partner has closed too.
 - Every call ends, and none panics, unless 2^63 endpoints have been opened or 2^63 handles released.
@@ -106,7 +112,7 @@ terms.
   leads to. One test booby-traps 10,000 others, and another times collections among a million.
 - That `examined` is the real number of queues searched.
 - That `release` leaves a stranded loop open until it's collected.
-- That a dropped message's body is freed at once, and has its cleanup run.
+- That the body of a dropped or refused message is freed at once, and has its cleanup run.
 - That another project can add the package and release with a body type of its own.
 
 The tests also compare every call with a plain model, which finds the survivors by reading all the

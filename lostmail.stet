@@ -27,7 +27,7 @@ pub type Delivery<Body: Owned> = message(Body, List<Handle>) | partner_closed | 
 // An endpoint's holders are its handles plus its copies in transit, which are in unread messages.
 pub data Status { id: EndpointId, holders: Size, in_transit: Size, is_partner_open: Bool }
 
-// A call that's refused changes nothing.
+// A call that's refused changes nothing in the office.
 pub data ReleasedHandle {}
 pub data PartnerClosed {}
 
@@ -155,7 +155,8 @@ pub fn PostOffice.duplicate(edit self, handle: Handle) -> Handle fails ReleasedH
 }
 
 // Queues a message on the other end of the channel, with a copy of each enclosed endpoint. The
-// sender keeps its own handles, so to hand an endpoint over, release it afterward.
+// sender keeps its own handles, so to hand an endpoint over, release it afterward. If the send is
+// refused, the body is dropped.
 pub fn PostOffice.send(edit self, handle: Handle, take body: Body, enclosed: [Handle] = [])
     fails PartnerClosed | ReleasedHandle {
   claim never panics

@@ -236,6 +236,17 @@ test "an endpoint's unread messages are dropped as it closes" with Shredder = Fa
   expect office.receive(sender) is :message(body, []) and body.subject == 0
 }
 
+test "a refused send drops its own body, and no other" with Shredder = FakeShredder {} {
+  var office = PostOffice<Tracked>.new()
+  (widow, released) = office.open_channel()
+  office.send(released, Tracked { subject: 0 })
+  office.release(released)
+  expect office.send(widow, Tracked { subject: 1 }) fails PartnerClosed {}
+  expect office.send(released, Tracked { subject: 2 }) fails ReleasedHandle {}
+  expect Shredder.subjects == [1, 2]
+  expect office.receive(widow) is :message(body, []) and body.subject == 0
+}
+
 test "memory is reused, whether a message is read, dropped by a release or collected" {
   var office = PostOffice<Text>.new()
   for _ in 0..20 {
