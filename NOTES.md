@@ -5,20 +5,6 @@
   can silently read or close an endpoint that someone else holds. Two new offices are identical
   values, so telling them apart takes either a name that the caller passes to `new`, or a random
   one, for which every user would have to grant the package `Random`. Both break existing callers.
-- **Should a handle inside a body count as in transit?** It counts as held, since the package can't
-  see into a body. If the message is never read, that endpoint never closes and its peer is never
-  told. The alternative is to allow only bodies that can't hold a handle, such as bytes.
-- **Should a refused send give its body back?** It drops it, which matters for a body that can't be
-  copied. The alternative is to return it inside the failure, which changes the failures' types.
-- **Does sending an endpoint give it away?** The spec counts "copies in transit", so a message
-  carries a copy, and the sender keeps its own hold until it releases it, as with Unix sockets.
-- **Who gets the notice if several programs hold the surviving peer?** The spec gives one notice to
-  each peer, so it goes to whichever holder reads it first, as a message does.
-- **When does collection run?** The spec doesn't say, so it runs only when the caller asks.
-- **May a collection search the same survivors again?** It does whenever a new suspect leads to
-  them. They're in transit, so the spec allows it, but collecting after every release can take
-  quadratic time in all. Cutting that down would take a link from each endpoint back to the queues
-  that it's in, which every send and receive would have to keep up.
 
 ## Rules that must always hold
 1. An endpoint that any program holds, or could obtain by receiving, however many steps that takes,
@@ -39,3 +25,9 @@
   transit, the notice waits for whoever receives the peer.
 - A send to a stranded endpoint succeeds until that endpoint is collected, and the message is then
   dropped with the rest of its queue.
+- A handle inside a body counts as held, and not as in transit.
+- A refused send drops its body, whatever the reason for the refusal.
+- A send encloses a copy, and the sender keeps its own hold.
+- The holders of one peer share its one notice, which goes to whichever reads it first.
+- Collection runs when the caller asks for it, and at no other time.
+- A collection may search the same survivors again, whenever a new suspect leads to them.

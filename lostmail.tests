@@ -203,6 +203,15 @@ test "what's sent to a stranded queue goes with it, unless it's also held elsewh
   expect office.status(kept) is Status { holders: 1, in_transit: 0, is_partner_open: false, .. }
 }
 
+test "a handle inside a body counts as held, and not as in transit" {
+  var office = PostOffice<Handle>.new()
+  (peer, lost) = office.open_channel()
+  office.send(peer, lost)
+  expect office.collect() == Collection { closed: [], examined: 0 }
+  expect office.status(lost) is Status { holders: 1, in_transit: 0, .. }
+  expect office.receive(peer) == :empty
+}
+
 port Shredder {
   shred(subject: Int)
 }
