@@ -1,13 +1,13 @@
 // The holds that programs have on endpoints. A slot is reused once its handle has been removed, but
 // under a new generation, so the old handle never finds anything again.
 
-pub type Handle { slot: Size, generation: Int }
+pub type Handle { internal readonly office_number: Int, slot: Size, generation: Int }
 
 pub Handle is Equal
 
 type Slot { generation: Int, endpoint: Size? }
 
-pub type Table { slots: List<Slot>, vacant: List<Size> }
+pub type Table { pub readonly office_number: Int, slots: List<Slot>, vacant: List<Size> }
   // The vacant list has each empty slot once, and nothing else.
   claim every slot in @vacant { slot < @slots.size }
   claim every at, slot in @slots { @vacant.count_of(at) == Int(slot.endpoint is none) }
@@ -15,12 +15,12 @@ pub type Table { slots: List<Slot>, vacant: List<Size> }
   // Only `add` changes how much room it has.
   claim every method except [add] { @capacity() == (old self).capacity() }
 
-pub fn Table.new() -> Table {
-  claim result.capacity() == 0
+pub fn Table.new(office_number: Int) -> Table {
+  claim result.office_number == office_number and result.capacity() == 0
   claim every handle: Handle { result.get(handle) is none }
   claim every endpoint: Size { result.count_for(endpoint) == 0 }
 
-  Table { slots: [], vacant: [] }
+  Table { office_number, slots: [], vacant: [] }
 }
 
 // How many handles the table can hold before it has to grow.
@@ -44,11 +44,11 @@ pub fn Table.add(edit self, endpoint: Size) -> Handle {
 
   if @vacant.pop() is some(slot) {
     @slots[slot].endpoint = endpoint
-    return Handle { slot, generation: @slots[slot].generation }
+    return Handle { office_number: @office_number, slot, generation: @slots[slot].generation }
   }
 
   @slots.push(Slot { generation: 0, endpoint })
-  Handle { slot: @slots.size - 1, generation: 0 }
+  Handle { office_number: @office_number, slot: @slots.size - 1, generation: 0 }
 }
 
 pub fn Table.get(self, handle: Handle) -> Size? {
@@ -111,6 +111,7 @@ pub proof fn counts_its_handles(table: Table, endpoint: Size) {
   claim (table.count_for(endpoint) > 0) == any handle: Handle { table.get(handle) == endpoint }
 
   if table.slots.find_where(slot => slot.endpoint == endpoint) is some(slot) {
-    prove table.get(Handle { slot, generation: table.slots[slot].generation }) == endpoint
+    generation = table.slots[slot].generation
+    prove table.get(Handle { office_number: table.office_number, slot, generation }) == endpoint
   }
 }

@@ -1,5 +1,5 @@
 test "a removed handle isn't mistaken for the one that takes its slot" {
-  var table = Table()
+  var table = Table(0)
   first = table.add(7)
   expect table.remove(first) == 7
   second = table.add(8)
@@ -11,7 +11,7 @@ test "a removed handle isn't mistaken for the one that takes its slot" {
 type Step = add(u8) | remove(u8)
 
 test "it behaves like a Map whose keys are never reused" (steps: List<Step>) {
-  var table = Table(), model = Map<Handle, Size>(), issued = List<Handle>()
+  var table = Table(0), model = Map<Handle, Size>(), issued = List<Handle>()
   for step in steps {
     match step {
       :add(endpoint) => {

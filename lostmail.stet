@@ -112,12 +112,19 @@ pub type PostOffice<Body: Owned> {
     }
   }
 
-pub fn PostOffice.new() -> PostOffice<Body> {
+// Give each office its own number, since those with the same number can't tell their handles apart.
+// A copy of an office keeps its number.
+pub fn PostOffice.new(number: Int = 0) -> PostOffice<Body> {
   claim never panics
   claim result.opened_count == 0
   claim result.open_count == 0 and every handle: Handle { not result.is_held(handle) }
 
-  PostOffice { network: Network.new(), handles: handles.Table(), opened_count: 0, open_count: 0 }
+  PostOffice {
+    network: Network.new(),
+    handles: handles.Table(number),
+    opened_count: 0,
+    open_count: 0,
+  }
 }
 
 // Returns a handle to each end of a new channel. What's sent with one is received with the other.
