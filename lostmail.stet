@@ -28,8 +28,13 @@ pub type Delivery<Body: Owned> = message(Body, List<Handle>) | partner_closed | 
 pub data Status { id: EndpointId, holders: Size, in_transit: Size, is_partner_open: Bool }
 
 // A call that's refused changes nothing in the office.
+pub data ForeignHandle {}
 pub data ReleasedHandle {}
 pub data PartnerClosed {}
+
+ForeignHandle is Shown {
+  fn text(self) -> Text { "the handle belongs to another office" }
+}
 
 ReleasedHandle is Shown {
   fn text(self) -> Text { "the handle has been released" }
@@ -148,7 +153,8 @@ pub fn PostOffice.open_channel(edit self) -> (Handle, Handle) {
 }
 
 // Returns another hold on the same endpoint, which has to be released too.
-pub fn PostOffice.duplicate(edit self, handle: Handle) -> Handle fails ReleasedHandle {
+pub fn PostOffice.duplicate(edit self, handle: Handle) -> Handle
+    fails ForeignHandle | ReleasedHandle {
   claim never panics
   claim fails == not (old self).is_held(handle)
   claim if fails { identical(self, old self) }
@@ -165,7 +171,7 @@ pub fn PostOffice.duplicate(edit self, handle: Handle) -> Handle fails ReleasedH
 // sender keeps its own handles, so to hand an endpoint over, release it afterward. If the send is
 // refused, the body is dropped.
 pub fn PostOffice.send(edit self, handle: Handle, take body: Body, enclosed: [Handle] = [])
-    fails PartnerClosed | ReleasedHandle {
+    fails ForeignHandle | PartnerClosed | ReleasedHandle {
   claim never panics
   claim succeeds
     == (old @is_held(handle)
@@ -217,7 +223,8 @@ pub fn PostOffice.send(edit self, handle: Handle, take body: Body, enclosed: [Ha
 
 // Takes the oldest unread message, and never waits. If the partner has closed, its last message is
 // followed by one :partner_closed, and after that the queue stays empty.
-pub fn PostOffice.receive(edit self, handle: Handle) -> Delivery<Body> fails ReleasedHandle {
+pub fn PostOffice.receive(edit self, handle: Handle) -> Delivery<Body>
+    fails ForeignHandle | ReleasedHandle {
   claim never panics
   claim fails == not (old self).is_held(handle)
   claim if fails { identical(self, old self) }
@@ -274,7 +281,7 @@ pub fn PostOffice.receive(edit self, handle: Handle) -> Delivery<Body> fails Rel
 
 // Gives up a hold. If it was the endpoint's last holder, the endpoint closes at once, and so does
 // any endpoint whose last holder was in the messages that this drops.
-pub fn PostOffice.release(edit self, handle: Handle) fails ReleasedHandle {
+pub fn PostOffice.release(edit self, handle: Handle) fails ForeignHandle | ReleasedHandle {
   claim never panics except [handles.advance]
   claim fails == not (old self).is_held(handle)
   claim if fails { identical(self, old self) }
@@ -332,7 +339,7 @@ pub fn PostOffice.collect(edit self) -> ignorable Collection {
   collection
 }
 
-pub fn PostOffice.status(self, handle: Handle) -> Status fails ReleasedHandle {
+pub fn PostOffice.status(self, handle: Handle) -> Status fails ForeignHandle | ReleasedHandle {
   claim never panics
   claim fails == not @is_held(handle)
   claim if succeeds and @endpoint_of(handle) is some(slot) {

@@ -252,7 +252,9 @@ test "a refused send drops its own body, and no other" with Shredder = FakeShred
   office.release(released)
   expect office.send(widow, Tracked { subject: 1 }) fails PartnerClosed {}
   expect office.send(released, Tracked { subject: 2 }) fails ReleasedHandle {}
-  expect Shredder.subjects == [1, 2]
+  var other = PostOffice<Text>.new(1)
+  expect office.send(other.open_channel().0, Tracked { subject: 3 }) fails ForeignHandle {}
+  expect Shredder.subjects == [1, 2, 3]
   expect office.receive(widow) is :message(body, []) and body.subject == 0
 }
 
