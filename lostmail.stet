@@ -65,6 +65,11 @@ pub type PostOffice<Body: Owned> {
   claim @network.endpoints.all_distinct(endpoint => endpoint.id)
   claim every pub method except [open_channel] { @opened_count == old @opened_count }
 
+  // An office keeps its number. A foreign handle means nothing to it, and none of its own is
+  // foreign.
+  claim every pub method { @number() == (old self).number() }
+  claim every handle: Handle { not (@recognizes(handle) and @is_foreign(handle)) }
+
   // A handle holds the same endpoint until it's released.
   claim every pub method except [release] {
     every held: Handle {
@@ -117,11 +122,22 @@ pub type PostOffice<Body: Owned> {
     }
   }
 
+// Offices with different numbers never mistake one another's handles, whatever each has been
+// through.
+pub proof fn offices_share_no_handle<Body: Owned, OtherBody: Owned>(
+  office: PostOffice<Body>,
+  other: PostOffice<OtherBody>,
+  handle: Handle,
+) {
+  require office.number() != other.number(), other.recognizes(handle)
+  claim office.is_foreign(handle) and not office.recognizes(handle)
+}
+
 // Give each office its own number, since those with the same number can't tell their handles apart.
 // A copy of an office keeps its number.
 pub fn PostOffice.new(number: Int = 0) -> PostOffice<Body> {
   claim never panics
-  claim result.opened_count == 0
+  claim result.number() == number and result.opened_count == 0
   claim result.open_count == 0 and every handle: Handle { not result.is_held(handle) }
 
   PostOffice {
@@ -157,6 +173,7 @@ pub fn PostOffice.duplicate(edit self, handle: Handle) -> Handle
     fails ForeignHandle | ReleasedHandle {
   claim never panics
   claim fails == not (old self).is_held(handle)
+  claim (fails ForeignHandle) == (old self).is_foreign(handle)
   claim if fails { identical(self, old self) }
   claim if succeeds {
     @has_issued(old self, [result]) and @endpoint_of(result) == @endpoint_of(handle)
@@ -178,7 +195,9 @@ pub fn PostOffice.send(edit self, handle: Handle, take body: Body, enclosed: [Ha
       and enclosed.all(each => (old self).is_held(each))
       and (old self).status(handle).is_partner_open)
   claim if fails { identical(self, old self) }
-  claim (fails ReleasedHandle)
+  claim (fails ForeignHandle)
+    == (old @is_foreign(handle) or enclosed.any(each => (old self).is_foreign(each)))
+  claim (fails ForeignHandle or fails ReleasedHandle)
     == not (old @is_held(handle) and enclosed.all(each => (old self).is_held(each)))
   claim @has_issued(old self, [])
 
@@ -227,6 +246,7 @@ pub fn PostOffice.receive(edit self, handle: Handle) -> Delivery<Body>
     fails ForeignHandle | ReleasedHandle {
   claim never panics
   claim fails == not (old self).is_held(handle)
+  claim (fails ForeignHandle) == (old self).is_foreign(handle)
   claim if fails { identical(self, old self) }
 
   // It takes the oldest message, whole, and leaves every other.
@@ -284,6 +304,7 @@ pub fn PostOffice.receive(edit self, handle: Handle) -> Delivery<Body>
 pub fn PostOffice.release(edit self, handle: Handle) fails ForeignHandle | ReleasedHandle {
   claim never panics except [handles.advance]
   claim fails == not (old self).is_held(handle)
+  claim (fails ForeignHandle) == (old self).is_foreign(handle)
   claim if fails { identical(self, old self) }
   claim if succeeds { @was_released(handle) and not @is_held(handle) }
   claim every other: Handle {
@@ -342,6 +363,7 @@ pub fn PostOffice.collect(edit self) -> ignorable Collection {
 pub fn PostOffice.status(self, handle: Handle) -> Status fails ForeignHandle | ReleasedHandle {
   claim never panics
   claim fails == not @is_held(handle)
+  claim (fails ForeignHandle) == @is_foreign(handle)
   claim if succeeds and @endpoint_of(handle) is some(slot) {
     @is_open(slot)
       and result.id == @id_of(slot)

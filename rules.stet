@@ -10,6 +10,18 @@ pub spec fn PostOffice.is_held(self, handle: Handle) -> Bool { @endpoint_of(hand
 
 pub spec fn PostOffice.was_released(self, handle: Handle) -> Bool { @handles.has_expired(handle) }
 
+// The number that the office was made with.
+pub spec fn PostOffice.number(self) -> Int { @handles.office_number }
+
+pub spec fn PostOffice.is_foreign(self, handle: Handle) -> Bool {
+  handle.office_number != @number()
+}
+
+// Every handle that a call has returned is one of these from then on.
+pub spec fn PostOffice.recognizes(self, handle: Handle) -> Bool {
+  @is_held(handle) or @was_released(handle)
+}
+
 // The handles hold those endpoints, in that order.
 pub spec fn PostOffice.hold(self, held: [Handle], slots: [Size]) -> Bool {
   held.size == slots.size and every at, handle in held { @endpoint_of(handle) == slots[at] }

@@ -1,6 +1,6 @@
 // Makes the same calls on the package and on the plain model, and compares every answer.
 
-import lostmail { Handle, PartnerClosed, PostOffice, ReleasedHandle }
+import lostmail { ForeignHandle, Handle, PartnerClosed, PostOffice, ReleasedHandle }
 import random
 import ./model { Model }
 
@@ -145,6 +145,39 @@ test "any calls get the model's answers" (steps: List<Step>) {
   }
 
   twins.finish()
+}
+
+// The model is told nothing of these calls, since they have to change nothing. The foreign handle
+// is sent on, and enclosed, in every position among some that may have been released.
+fn Twins.refuse(edit self, foreign: Handle, picks: Picks) {
+  expect @office.status(foreign) fails ForeignHandle {}
+  expect @office.duplicate(foreign) fails ForeignHandle {}
+  expect @office.receive(foreign) fails ForeignHandle {}
+  expect @office.release(foreign) fails ForeignHandle {}
+  own = picks.map(pick => @handles[Int(pick) % @handles.size])
+  for at in 0..=own.size {
+    var mixed = copy own
+    mixed.insert(at, foreign)
+    expect @office.send(mixed[0], 0, mixed[1..]) fails ForeignHandle {}
+  }
+}
+
+type Turn { is_first: Bool, step: Step, stray: u8, picks: Picks }
+
+test "two offices answer only to their own handles" (first: Int, second: Int, turns: List<Turn>) {
+  if first == second { return }
+  var pair = [first, second].map(number => Twins { office: PostOffice.new(number) })
+  for edit twins in pair { twins.open_channel() }
+  for turn in turns {
+    strays = pair[Int(turn.is_first)].handles
+    foreign = strays[Int(turn.stray) % strays.size]
+    edit twins = pair[Int(not turn.is_first)]
+    twins.run(turn.step)
+    twins.refuse(foreign, turn.picks)
+    twins.compare()
+  }
+
+  for edit twins in pair { twins.finish() }
 }
 
 // Generated lists are too short to build deep tangles, or to reuse memory many times over.
