@@ -1,5 +1,6 @@
 // The holds that programs have on endpoints. A slot is reused once its handle has been removed, but
-// under a new generation, so the old handle never finds anything again.
+// under a new generation, so the old handle never finds anything again. Nor does a handle from
+// an office with another number.
 
 pub type Handle { internal readonly office_number: Int, slot: Size, generation: Int }
 
@@ -51,14 +52,18 @@ pub fn Table.add(edit self, endpoint: Size) -> Handle {
   Handle { office_number: @office_number, slot: @slots.size - 1, generation: 0 }
 }
 
+// Whether a handle has this table's number, even if it has been removed.
+pub fn Table.owns(self, handle: Handle) -> Bool { handle.office_number == @office_number }
+
 pub fn Table.get(self, handle: Handle) -> Size? {
   claim if result is some(endpoint) { @count_for(endpoint) > 0 }
 
+  if not @owns(handle) { return none }
   slot = try @slots.get(handle.slot)
   if slot.generation == handle.generation { slot.endpoint } else { none }
 }
 
-// Returns the endpoint that the handle held, or none if it had already been removed.
+// Returns the endpoint that the handle held, or none if it isn't in the table.
 pub fn Table.remove(edit self, handle: Handle) -> Size? {
   claim result == (old self).get(handle)
   claim if result is none { identical(self, old self) } else { @has_expired(handle) }
@@ -83,7 +88,7 @@ pub fn advance(edit serial: Int) { serial += 1 }
 
 // Whether a handle's slot has moved on to a later generation.
 pub spec fn Table.has_expired(self, handle: Handle) -> Bool {
-  handle.slot < @slots.size and handle.generation < @slots[handle.slot].generation
+  @owns(handle) and handle.slot < @slots.size and handle.generation < @slots[handle.slot].generation
 }
 
 // The table has gained these handles, which are all different, and is otherwise as it was.

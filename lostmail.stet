@@ -14,7 +14,8 @@ part collector, network, rules, proofs/collecting, proofs/mail, proofs/obtaining
 import ./handles
 import ./queues { Cursor, Pool, Queue }
 
-// One program's hold on an endpoint. Use it only with the PostOffice that it came from.
+// One program's hold on an endpoint. It belongs to the number of the PostOffice that issued it, and
+// an office with any other number refuses it.
 pub type Handle = handles.Handle
 
 // Names an endpoint without holding it. Endpoints are numbered from 0 in the order that they were
@@ -186,7 +187,8 @@ pub fn PostOffice.duplicate(edit self, handle: Handle) -> Handle
 
 // Queues a message on the other end of the channel, with a copy of each enclosed endpoint. The
 // sender keeps its own handles, so to hand an endpoint over, release it afterward. If the send is
-// refused, the body is dropped.
+// refused, the body is dropped. A foreign handle is reported before a released one, wherever they
+// stand in the call, and either before a closed partner.
 pub fn PostOffice.send(edit self, handle: Handle, take body: Body, enclosed: [Handle] = [])
     fails ForeignHandle | PartnerClosed | ReleasedHandle {
   claim never panics
@@ -211,6 +213,7 @@ pub fn PostOffice.send(edit self, handle: Handle, take body: Body, enclosed: [Ha
       and @keeps_mail_but(old self, partner(from))
   }
 
+  for each in enclosed { @refuse_foreign(each) }
   slot = @slot_of(handle)
   for each in enclosed { _ = @slot_of(each) }
   if @network.endpoints[slot].state is not :connected { fail PartnerClosed {} }
@@ -318,6 +321,7 @@ pub fn PostOffice.release(edit self, handle: Handle) fails ForeignHandle | Relea
     }
   }
 
+  @refuse_foreign(handle)
   slot = @handles.remove(handle) else fail ReleasedHandle {}
   @open_count -= @network.drop_handle(slot)
   prove every other: Handle {
@@ -377,5 +381,10 @@ pub fn PostOffice.status(self, handle: Handle) -> Status fails ForeignHandle | R
 }
 
 fn PostOffice.slot_of(self, handle: Handle) -> Size {
+  @refuse_foreign(handle)
   @handles.get(handle) else fail ReleasedHandle {}
+}
+
+fn PostOffice.refuse_foreign(self, handle: Handle) {
+  if not @handles.owns(handle) { fail ForeignHandle {} }
 }
