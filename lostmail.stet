@@ -286,6 +286,7 @@ pub fn PostOffice.receive(edit self, handle: Handle) -> Delivery<Body>
 
   spec before = @network
   var received = List<Handle>()
+  received.reserve(letter.enclosure_count)
   for done in 0..letter.enclosure_count {
     invariant @network.is_settled() and @network.keeps_states(before)
     invariant @network.enclosures.items
