@@ -66,10 +66,8 @@ pub type PostOffice<Body: Owned> {
   claim @network.endpoints.all_distinct(endpoint => endpoint.id)
   claim every pub method except [open_channel] { @opened_count == old @opened_count }
 
-  // An office keeps its number. A foreign handle means nothing to it, and none of its own is
-  // foreign.
+  // An office keeps its number.
   claim every pub method { @number() == (old self).number() }
-  claim every handle: Handle { not (@recognizes(handle) and @is_foreign(handle)) }
 
   // A handle holds the same endpoint until it's released.
   claim every pub method except [release] {
@@ -123,15 +121,18 @@ pub type PostOffice<Body: Owned> {
     }
   }
 
-// Offices with different numbers never mistake one another's handles, whatever each has been
-// through.
-pub proof fn offices_share_no_handle<Body: Owned, OtherBody: Owned>(
-  office: PostOffice<Body>,
+// Whatever calls have been made, a handle is never foreign to its issuer. To an office with another
+// number, it's foreign and means nothing.
+pub proof fn belongs_to_its_issuer<Body: Owned, OtherBody: Owned>(
+  issuer: PostOffice<Body>,
   other: PostOffice<OtherBody>,
   handle: Handle,
 ) {
-  require office.number() != other.number(), other.recognizes(handle)
-  claim office.is_foreign(handle) and not office.recognizes(handle)
+  require issuer.recognizes(handle)
+  claim not issuer.is_foreign(handle)
+  claim if other.number() != issuer.number() {
+    other.is_foreign(handle) and not other.recognizes(handle)
+  }
 }
 
 // Give each office its own number, since those with the same number can't tell their handles apart.
