@@ -1,10 +1,7 @@
 # Notes
 
 ## Open questions about the spec
-- **Should an office refuse another office's handles?** It doesn't, so a caller who mixes them up
-  can silently read or close an endpoint that someone else holds. Two new offices are identical
-  values, so telling them apart takes either a name that the caller passes to `new`, or a random
-  one, for which every user would have to grant the package `Random`. Both break existing callers.
+None.
 
 ## Rules that must always hold
 1. An endpoint that any program holds, or could obtain by receiving, however many steps that takes,
@@ -19,8 +16,12 @@
 7. An endpoint's holders are its handles plus its copies in unread messages, and it closes as soon
    as it has none.
 8. A closed endpoint's unread messages are dropped, and their memory is reused.
+9. A handle from an office with another number never reads, sends on, copies, reports on or closes
+   anything here. The call is refused, and the office is exactly as it was.
+10. An office never calls one of its own handles foreign.
 
 ## Other rules
+- Handles that belong to different numbers are never equal.
 - The notice comes after the messages that the partner sent before it closed. If the peer is in
   transit, the notice waits for whoever receives the peer.
 - A send to a stranded endpoint succeeds until that endpoint is collected, and the message is then

@@ -30,6 +30,7 @@ A `Handle` is one program's hold on an endpoint. When a program exits, release i
 
 | Call | What it does |
 |-|-|
+| `new(number = 0)` | Returns an empty office. The number can be any Int, and tells its handles from other offices'. |
 | `open_channel()` | Returns a handle to each end of a new channel. |
 | `send(handle, body, enclosed = [])` | Queues a message on the other end, with a copy of each enclosed endpoint. The sender keeps its handles. Fails with `PartnerClosed` if the other end has closed. |
 | `receive(handle)` | Returns `:message(body, handles)`, `:empty`, or once, after the partner's last message, `:partner_closed`. The handles are new, and yours to release. It never waits. |
@@ -39,17 +40,38 @@ A `Handle` is one program's hold on an endpoint. When a program exits, release i
 | `status(handle)` | Returns the endpoint's id, its total holders, its copies in transit, and whether its partner is open. |
 | `open_count` | The number of open endpoints. |
 
-A call that's given a released handle fails with `ReleasedHandle`. A send that fails drops its body,
-so if you can't afford to lose one, ask `status` first.
+A call fails with `ForeignHandle` if it's given a handle from an office with another number, and
+otherwise with `ReleasedHandle` if it's given one that was released. Both cover the handles that a
+send encloses, and come before `PartnerClosed`. A send that fails drops its body, so if you can't
+afford to lose one, first ask for the `status` of each handle.
 
-Nothing checks for these two mistakes:
-- **Using a handle with another office.** It's likely to be taken for one of that office's own, and
-  so to read or close the wrong endpoint. A copy of an office only shares the handles that were
-  issued before it was made.
-- **Putting a handle in a body.** Only `enclosed` puts an endpoint in transit. One in a body still
-  counts as held by a program, so if that message is never read, the endpoint never closes.
+**Don't put a handle in a body.** Only `enclosed` puts an endpoint in transit. One in a body still
+counts as held by a program, so if that message is never read, the endpoint never closes.
 
 demo/main.stet is a program that simulates a small desktop in which two windows strand each other.
+
+## Running several offices
+Give each office its own number. Every handle belongs to the number of the office that issued it.
+
+```stet
+import local/lostmail { PostOffice }
+
+fn main() {
+  var work = PostOffice<Text>.new(1), home = PostOffice<Text>.new(2)
+  (editor, _) = work.open_channel()
+  _ = home.open_channel()
+
+  home.release(editor) catch e { Console.print("{e}") }  // the handle belongs to another office
+  Console.print("{home.open_count} still open")          // 2 still open
+}
+```
+
+**Offices with the same number can't be told apart.** One is likely to take the other's handle for
+its own, and so to read or close the wrong endpoint. That goes for any two that were made without a
+number, since both have 0. It also goes for a copy of an office, which keeps its number, so only use
+a handle in both if it was issued before the copy was made.
+
+Endpoint ids count from 0 in each office, so an id doesn't say which office it's from.
 
 ## How it collects
 If an endpoint's holders equal its copies in transit, no program holds it. When such an endpoint
@@ -66,14 +88,14 @@ takes 19 s in all.
 The other calls take amortized constant time for each message and endpoint that they move or drop.
 Memory is reused, but never shrinks.
 
-test/scale.stet printed these times on one core of a development machine, and peaked at 280 MB:
+test/scale.stet printed these times on one core of a development machine, and peaked at 300 MB:
 
 | Job | Time |
 |-|-|
 | Build, keep, strand and collect a loop of 10, with or without a million other endpoints open | 0.7 µs |
 | Collect a loop of a million endpoints | 25 ms |
 | Send and receive a message | 12 ns |
-| Send, receive and release an endpoint | 32 ns |
+| Send, receive and release an endpoint | 34 ns |
 
 ## What's proved and what's tested
 **Proved,** for any sequence of calls. The claims are in lostmail.stet, and rules.stet defines their
@@ -95,6 +117,9 @@ terms.
   `open_count` are right. Ids count up from 0, so a new endpoint gets one that no other has had.
 - A call is refused exactly when one of its handles isn't held, or when it's a send and the partner
   has closed. A refused call changes nothing in the office.
+- An office keeps the number that it was made with. A call fails with `ForeignHandle` exactly when
+  one of its handles has another number, whatever else is wrong with the call. So a handle, held or
+  released, is refused by every office with another number, and is never foreign to its own.
 - Room for endpoints, handles and messages is only added when none is free. A closed endpoint's
   slot is free once its partner has closed too.
 - Every call ends, and none panics, unless 2^63 endpoints have been opened or 2^63 handles released.
@@ -102,7 +127,8 @@ terms.
 **Where the proofs stop:**
 - They're checked with Int and Text as the body. They leave out running out of memory, and any
   cleanup that a body runs when it's dropped.
-- A handle from another office can't corrupt this one, but it may be taken for one of its own.
+- A handle from another office with the same number can't corrupt this one, but it may be taken for
+  one of its own.
 - `stet add` says that the package has 38 unproved guards, since it doesn't use the claims. Those
   tests are still made at run time, but only the one on 2^63 can fail. lostmail.stet says why it has
   no `must only panic explicitly`.
@@ -116,4 +142,5 @@ terms.
 - That another project can add the package and release with a body type of its own.
 
 The tests also compare every call with a plain model, which finds the survivors by reading all the
-mail, on generated calls and on every way to queue three endpoints on one another.
+mail, on generated calls and on every way to queue three endpoints on one another. One runs two
+offices side by side, and gives each the other's handles.

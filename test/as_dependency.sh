@@ -34,10 +34,15 @@ fn main() {
   office.release(lost)
   Console.print("closed {office.collect().closed.size}, leaving {office.status(peer).holders}")
   if office.receive(peer) is :partner_closed { Console.print("the peer was told") }
+
+  var other = PostOffice<Text>.new(1)
+  _ = other.open_channel()
+  other.release(peer) catch e { Console.print("{e}") }
 }
 END
 
 stet release >../log 2>&1 || fail "the user's release was rejected"
 out/main >../log 2>&1 || fail "the user's program failed"
 [ "$(cat ../log)" = "closed 1, leaving 1
-the peer was told" ] || fail "the user's program printed something else"
+the peer was told
+the handle belongs to another office" ] || fail "the user's program printed something else"
