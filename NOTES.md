@@ -9,7 +9,8 @@ None.
 2. After a collection, every other endpoint is closed. Being able to send to a queue keeps nothing
    in it alive.
 3. Each surviving peer gets exactly one notice when its partner closes, and none before.
-4. Collection examines only endpoints in transit, however many others are open.
+4. Collection examines only endpoints in transit, however many others are open. Waking a peer
+   doesn't count as examining it.
 5. Messages arrive once each, in the order sent, with the endpoints that were put in them.
 6. A handle works until it's released, and never again. A refused call changes nothing in the
    office.
@@ -19,16 +20,29 @@ None.
 9. A handle from an office with another number never reads, sends on, copies, reports on or closes
    anything here. The call is refused, and the office is exactly as it was.
 10. An office never calls one of its own handles foreign.
+11. An exit releases exactly the handles that the program owns, and never closes an endpoint that
+    could be obtained from any other handle.
+12. No wake-up is lost and none is false: a running program's list has exactly its ready handles,
+    and the program is listed exactly when it has one.
+13. An exited program owns nothing, and never runs again.
 
 ## Other rules
-- Handles that belong to different numbers are never equal.
+- Handles that belong to different numbers are never equal, and nor are programs.
+- No two programs that an office started are equal, even after one exits.
+- Giving a handle changes no count of holders, and giving it to its owner does nothing.
+- A copy in transit has no owner, so the sender's exit doesn't take it back.
+- A program of another number is refused as foreign, whether or not it has exited.
 - The notice comes after the messages that the partner sent before it closed. If the peer is in
   transit, the notice waits for whoever receives the peer.
 - A send to a stranded endpoint succeeds until that endpoint is collected, and the message is then
   dropped with the rest of its queue.
-- A handle inside a body counts as held, and not as in transit.
+- A handle inside a body counts as held, and not as in transit. It keeps its owner.
 - A refused send drops its body, whatever the reason for the refusal.
 - A send encloses a copy, and the sender keeps its own hold.
 - The holders of one peer share its one notice, which goes to whichever reads it first.
 - Collection runs when the caller asks for it, and at no other time.
 - A collection may search the same survivors again, whenever a new suspect leads to them.
+- Listing takes time only for what it lists and sorts, and an exit only for what it releases and
+  drops. When an endpoint becomes ready or stops being ready, a call may also spend time on each of
+  that endpoint's owned handles.
+- An exited program's memory is reused.
