@@ -2,7 +2,11 @@
 // under a new generation, so the old handle never finds anything again. Nor does a handle from
 // an office with another number.
 
-pub type Handle { internal readonly office_number: Int, slot: Size, generation: Int }
+pub type Handle {
+  internal readonly office_number: Int,
+  internal readonly slot: Size,
+  generation: Int,
+}
 
 pub Handle is Equal
 

@@ -9,10 +9,13 @@ pub module
 must be proved
 must terminate
 
-part collector, network, rules, proofs/collecting, proofs/mail, proofs/obtaining, proofs/terms
+part collector, network, programs, rules
+part proofs/collecting, proofs/mail, proofs/obtaining, proofs/terms
 
 import ./handles
+import ./owners { Owners }
 import ./queues { Cursor, Pool, Queue }
+import ./roster { Roster }
 
 // One program's hold on an endpoint. It belongs to the number of the PostOffice that issued it, and
 // an office with any other number refuses it.
@@ -49,6 +52,8 @@ PartnerClosed is Shown {
 pub type PostOffice<Body: Owned> {
   network: Network<Body>,
   handles: handles.Table,
+  roster: Roster,
+  owners: Owners,
   opened_count: Int,
   pub readonly open_count: Size,
 }
@@ -145,6 +150,8 @@ pub fn PostOffice.new(number: Int = 0) -> PostOffice<Body> {
   PostOffice {
     network: Network.new(),
     handles: handles.Table(number),
+    roster: Roster(number),
+    owners: Owners(),
     opened_count: 0,
     open_count: 0,
   }
@@ -170,7 +177,7 @@ pub fn PostOffice.open_channel(edit self) -> (Handle, Handle) {
   (@handles.add(slot), @handles.add(slot + 1))
 }
 
-// Returns another hold on the same endpoint, which has to be released too.
+// Returns another hold on the same endpoint, which has the same owner and has to be released too.
 pub fn PostOffice.duplicate(edit self, handle: Handle) -> Handle
     fails ForeignHandle | ReleasedHandle {
   claim never panics
@@ -183,7 +190,9 @@ pub fn PostOffice.duplicate(edit self, handle: Handle) -> Handle
 
   slot = @slot_of(handle)
   @network.add_handle(slot)
-  @handles.add(slot)
+  issued = @handles.add(slot)
+  if @owners.owner_of(handle.slot) is some(owner) { @owners.add(issued.slot, owner) }
+  issued
 }
 
 // Queues a message on the other end of the channel, with a copy of each enclosed endpoint. The
@@ -245,7 +254,8 @@ pub fn PostOffice.send(edit self, handle: Handle, take body: Body, enclosed: [Ha
 }
 
 // Takes the oldest unread message, and never waits. If the partner has closed, its last message is
-// followed by one :partner_closed, and after that the queue stays empty.
+// followed by one :partner_closed, and after that the queue stays empty. The handles that arrive
+// have the same owner as the one that received them.
 pub fn PostOffice.receive(edit self, handle: Handle) -> Delivery<Body>
     fails ForeignHandle | ReleasedHandle {
   claim never panics
@@ -298,7 +308,9 @@ pub fn PostOffice.receive(edit self, handle: Handle) -> Delivery<Body>
       @handles.get(received[at]) == before.enclosures.items[slot][at]
     }
 
-    received.push(@handles.add(@network.deliver_enclosure(slot)))
+    issued = @handles.add(@network.deliver_enclosure(slot))
+    if @owners.owner_of(handle.slot) is some(owner) { @owners.add(issued.slot, owner) }
+    received.push(issued)
   }
 
   :message(letter.body, received)
@@ -325,6 +337,7 @@ pub fn PostOffice.release(edit self, handle: Handle) fails ForeignHandle | Relea
 
   @refuse_foreign(handle)
   slot = @handles.remove(handle) else fail ReleasedHandle {}
+  @owners.remove(handle.slot)
   @open_count -= @network.drop_handle(slot)
   prove every other: Handle {
     every each: Size {
