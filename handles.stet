@@ -67,6 +67,12 @@ pub fn Table.get(self, handle: Handle) -> Size? {
   if slot.generation == handle.generation { slot.endpoint } else { none }
 }
 
+// The handle that's in a slot.
+pub fn Table.at(self, slot: Size) -> Handle? {
+  Slot { generation, endpoint } = try @slots.get(slot)
+  if endpoint is none { none } else { Handle { office_number: @office_number, slot, generation } }
+}
+
 // Returns the endpoint that the handle held, or none if it isn't in the table.
 pub fn Table.remove(edit self, handle: Handle) -> Size? {
   claim result == (old self).get(handle)

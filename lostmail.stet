@@ -56,6 +56,10 @@ pub type PostOffice<Body: Owned> {
   owners: Owners,
   opened_count: Int,
   pub readonly open_count: Size,
+
+  // The slots of the endpoints that the latest release closed. It's a field so that a release
+  // needn't allocate.
+  just_closed: List<Size> = [],
 }
   // An endpoint is open exactly when it has a holder, and every one that's stranded can be reached
   // from a suspect.
@@ -75,7 +79,7 @@ pub type PostOffice<Body: Owned> {
   claim every pub method { @number() == (old self).number() }
 
   // A handle holds the same endpoint until it's released.
-  claim every pub method except [release] {
+  claim every pub method except [release, exit] {
     every held: Handle {
       if (old self).is_held(held) { @endpoint_of(held) == (old self).endpoint_of(held) }
     }
@@ -88,8 +92,9 @@ pub type PostOffice<Body: Owned> {
     }
   }
 
-  // Only a release or a collection closes anything. An endpoint that stays open keeps its id.
-  claim every pub method except [release, collect] {
+  // Only a release, an exit or a collection closes anything. An endpoint that stays open keeps its
+  // id.
+  claim every pub method except [release, exit, collect] {
     every slot: Size {
       if (old self).is_open(slot) { @is_open(slot) }
     }
@@ -335,10 +340,8 @@ pub fn PostOffice.release(edit self, handle: Handle) fails ForeignHandle | Relea
     }
   }
 
-  @refuse_foreign(handle)
-  slot = @handles.remove(handle) else fail ReleasedHandle {}
-  @owners.remove(handle.slot)
-  @open_count -= @network.drop_handle(slot)
+  _ = @slot_of(handle)
+  @let_go(handle)
   prove every other: Handle {
     every each: Size {
       if other != handle and (old self).leads_to(other, each) { @is_open(each) }
@@ -346,6 +349,17 @@ pub fn PostOffice.release(edit self, handle: Handle) fails ForeignHandle | Relea
   } by {
     survives(old self, self, other, each)
   }
+}
+
+// Releases a handle that's held, and leaves what that closed in `just_closed`.
+fn PostOffice.let_go(edit self, handle: Handle) {
+  proved require @is_held(handle)
+
+  slot = @handles.remove(handle) else never
+  @owners.remove(handle.slot)
+  @just_closed.clear()
+  @network.drop_handle(slot, edit @just_closed)
+  @open_count -= @just_closed.size
 }
 
 // Closes every endpoint that no program could obtain, however many messages it received.

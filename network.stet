@@ -233,30 +233,27 @@ fn Network.deliver_enclosure(edit self, slot: Size) -> Size {
   arrived
 }
 
-// Closes each endpoint that this leaves with no holder, and returns how many there were.
-fn Network.drop_handle(edit self, slot: Size) -> Size {
-  proved require @is_settled() and @handle_count(slot) > 0
+// Closes each endpoint that this leaves with no holder, and lists those in `closed`.
+fn Network.drop_handle(edit self, slot: Size, edit closed: List<Size>) {
+  proved require @is_settled() and @handle_count(slot) > 0 and closed.is_empty()
   claim @is_settled() and @only_closes(old self) and @keeps_copies(old self)
   claim @drops_handle(old self, slot)
-  claim result == (old self).open_total() - @open_total()
+  claim closed.size == (old self).open_total() - @open_total()
 
   @drop_holder(slot)
 
   // This isn't recursive, since endpoints can be nested in one another's queues to any depth.
-  var closed_count: Size = 0
   while @worklist.pop() is some(unheld) {
     invariant @is_tracked()
       and @lists_unheld()
       and @only_closes(old self)
       and @keeps_copies(old self)
-    invariant closed_count == (old self).open_total() - @open_total()
+    invariant closed.size == (old self).open_total() - @open_total()
     decreases @open_total()
 
     @drop_unheld(unheld)
-    closed_count += 1
+    closed.push(unheld)
   }
-
-  closed_count
 }
 
 // Closes an endpoint that has no holders, and drops the copies in its queue.

@@ -12,6 +12,8 @@ internal fn Owners.new() -> Owners { Owners { owned: Groups() } }
 
 internal fn Owners.owner_of(self, handle: Size) -> Size? { @owned.group_of(handle) }
 
+internal fn Owners.handles_of(self, program: Size) -> List<Size> { @owned.members(program) }
+
 internal fn Owners.add(edit self, handle: Size, program: Size) {
   proved require @owner_of(handle) is none
 

@@ -12,18 +12,36 @@ pub type Program {
 
 pub Program is Equal
 
-internal type Roster { pub readonly office_number: Int, slots: List<Program?>, started_count: Int }
+internal type Roster {
+  pub readonly office_number: Int,
+  slots: List<Program?>,
+  vacant: List<Size>,
+  started_count: Int,
+}
 
 internal fn Roster.new(office_number: Int) -> Roster {
-  Roster { office_number, slots: [], started_count: 0 }
+  Roster { office_number, slots: [], vacant: [], started_count: 0 }
 }
 
+// How many programs it can hold before it has to grow.
+internal fn Roster.capacity(self) -> Size { @slots.size }
+
 internal fn Roster.start(edit self) -> Program {
-  program = Program { office_number: @office_number, slot: @slots.size, serial: @started_count }
+  slot = @vacant.pop() else @slots.size
+  program = Program { office_number: @office_number, slot, serial: @started_count }
   handles.advance(edit @started_count)
-  @slots.push(program)
+  if slot == @slots.size { @slots.push(program) } else { @slots[slot] = program }
   program
 }
+
+internal fn Roster.remove(edit self, program: Program) {
+  proved require @has(program)
+
+  @slots[program.slot] = none
+  @vacant.push(program.slot)
+}
+
+internal fn Roster.has(self, program: Program) -> Bool { @at(program.slot) == program }
 
 // The program that's running in a slot.
 internal fn Roster.at(self, slot: Size) -> Program? { try @slots.get(slot) }

@@ -1,6 +1,9 @@
-// Programs, and the handles that they own.
+// Programs, the handles that they own, and their exits.
 
-import lostmail { ForeignHandle, ForeignProgram, Handle, PostOffice, Program, ReleasedHandle }
+import lostmail {
+  EndpointId, ExitedProgram, ForeignHandle, ForeignProgram, Handle, PostOffice, Program,
+  ReleasedHandle,
+}
 
 // An office with three programs, and two channels whose endpoints have the ids 0 to 3.
 data Desktop {
@@ -31,7 +34,10 @@ fn unwrap(edit office: PostOffice<Text>, handle: Handle) -> Handle {
   enclosed
 }
 
+fn numbers(ids: [EndpointId]) -> List<Int> { ids.map(id => Int(id)).sorted() }
+
 expect "{ForeignProgram {}}" == "the program belongs to another office"
+expect "{ExitedProgram {}}" == "the program has exited"
 
 test "programs can be compared, and used as keys" {
   Desktop { p, q, r, .. } = Desktop()
@@ -52,6 +58,10 @@ test "a duplicated or received handle gets the owner of the one that the call wa
   expect office.owner(b3) == q and office.owner(b1) == p
   for _ in 0..2 { office.give(a3, q) }
   expect office.owner(a3) == q and office.owner(a1) == p
+
+  expect office.exit(p).is_empty()
+  for handle in [a1, b1] { expect office.status(handle) fails ReleasedHandle {} }
+  for handle in [a3, b3] { expect office.status(handle).holders == 1 }
   expect office.owner(office.duplicate(b2)) is none
 }
 
@@ -66,8 +76,8 @@ test "a handle doesn't get the owner of the one whose memory it reuses" {
   expect office.owner(c1) is none and office.owner(c2) is none
 }
 
-test "a call is refused for a foreign handle, then a foreign program, then a released handle" {
-  var Desktop { office, p, a1, b1, .. } = Desktop(1)
+test "refusals go by foreign handle, foreign program, released handle and exited program" {
+  var Desktop { office, p, q, a1, b1, .. } = Desktop(1)
   var other = PostOffice<Text>.new(2)
   x = other.start_program()
   (x1, _) = other.open_channel()
@@ -75,10 +85,70 @@ test "a call is refused for a foreign handle, then a foreign program, then a rel
 
   office.give(a1, p)
   office.release(b1)
+  office.exit(q)
   expect office.give(x1, x) fails ForeignHandle {}
   expect office.give(b1, x) fails ForeignProgram {}
-  expect office.give(b1, p) fails ReleasedHandle {}
+  expect office.give(b1, q) fails ReleasedHandle {}
+  expect office.give(a1, q) fails ExitedProgram {}
   expect office.owner(x1) fails ForeignHandle {}
   expect office.owner(b1) fails ReleasedHandle {}
+  for has_exited in [false, true] {
+    if has_exited { other.exit(x) }
+    expect office.exit(x) fails ForeignProgram {}
+  }
+
   expect office.owner(a1) == p and office.open_count == 3
+}
+
+test "an exit closes what only the program held, and what only those queues held" {
+  var Desktop { office, p, q, a1, a2, b1, b2, .. } = Desktop()
+  for handle in [a1, a2] { office.give(handle, p) }
+  office.give(b1, q)
+  office.send(a1, "unread", [b2])
+  office.release(b2)
+  expect numbers(office.exit(p)) == [0, 1, 3] and office.open_count == 1
+  expect office.receive(b1) == :partner_closed
+  expect office.receive(b1) == :empty
+}
+
+test "a loop that an exit strands stays open until it's collected" {
+  var Desktop { office, p, q, r, a1, a2, b1, b2 } = Desktop()
+  for handle in [a1, b1] { office.give(handle, p) }
+  office.give(a2, q)
+  office.give(b2, r)
+  office.send(b1, "for r", [a2])
+  office.send(a1, "for q", [b2])
+  expect office.exit(q).is_empty()
+  expect office.collect().closed.is_empty()
+  expect office.exit(r).is_empty() and office.open_count == 4
+  collection = office.collect()
+  expect numbers(collection.closed) == [1, 3] and collection.examined == 2
+}
+
+test "an exited program isn't mistaken for the one that takes its place" {
+  var Desktop { office, p, a1, a2, .. } = Desktop()
+  office.exit(p)
+  s = office.start_program()
+  expect s != p
+  for handle in [a1, a2] { office.release(handle) }
+  (c1, c2) = office.open_channel()
+  office.give(c2, s)
+
+  expect office.give(c1, p) fails ExitedProgram {}
+  expect office.exit(p) fails ExitedProgram {}
+  expect office.owner(c1) is none and office.owner(c2) == s
+}
+
+test "a handle inside a body keeps its owner, and goes with that program's exit" {
+  var office = PostOffice<Handle>.new()
+  sender = office.start_program()
+  reader = office.start_program()
+  (outbox, inbox) = office.open_channel()
+  (_, parcel) = office.open_channel()
+  office.give(inbox, reader)
+  office.give(parcel, sender)
+  office.send(outbox, parcel)
+  expect office.receive(inbox) == :message(parcel, [])
+  expect office.owner(parcel) == sender
+  expect numbers(office.exit(sender)) == [3]
 }
