@@ -21,8 +21,9 @@ pub data Collection {
 // `copies_inside` counts its copies in the queues of suspects, and is 0 between collections.
 type Suspect { slot: Size, copies_inside: Size = 0 }
 
-fn Network.collect(edit self) -> Collection {
-  proved require @is_settled()
+// Also lists the slots of the endpoints that it closes, in `closed_slots`.
+fn Network.collect(edit self, edit closed_slots: List<Size>) -> Collection {
+  proved require @is_settled() and closed_slots.is_empty()
   claim @is_settled() and @suspects.is_empty()
   claim @only_closes(old self) and @keeps_copies(old self) and @keeps_handles(old self)
   claim @has_closed(old self, result.closed)
@@ -32,7 +33,7 @@ fn Network.collect(edit self) -> Collection {
   proof suspects_are_few(self, old self)
   examined = @suspects.size
   @acquit_obtainable()
-  Collection { closed: @close_suspects(), examined }
+  Collection { closed: @close_suspects(edit closed_slots), examined }
 }
 
 fn Endpoint.is_candidate(self) -> Bool { @in_transit > 0 and @holders == @in_transit }
@@ -159,7 +160,8 @@ fn Network.acquit_obtainable(edit self) {
   }
 }
 
-fn Network.close_suspects(edit self) -> List<EndpointId> {
+fn Network.close_suspects(edit self, edit closed_slots: List<Size>) -> List<EndpointId> {
+  proved require closed_slots.is_empty()
   proved require every slot, endpoint in @endpoints { @is_open(slot) == (endpoint.holders > 0) }
   proved require @worklist.is_empty()
     and @suspects_are_candidates()
@@ -186,6 +188,7 @@ fn Network.close_suspects(edit self) -> List<EndpointId> {
 
     @endpoints[slot].suspect_position = none
     closed.push(@endpoints[slot].id)
+    closed_slots.push(slot)
     @drop_stranded(slot)
   }
 

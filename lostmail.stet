@@ -57,8 +57,8 @@ pub type PostOffice<Body: Owned> {
   opened_count: Int,
   pub readonly open_count: Size,
 
-  // The slots of the endpoints that the latest release closed. It's a field so that a release
-  // needn't allocate.
+  // The slots of the endpoints that the latest release or collection closed. It's a field so that
+  // those needn't allocate it.
   just_closed: List<Size> = [],
 }
   // An endpoint is open exactly when it has a holder, and every one that's stranded can be reached
@@ -196,7 +196,10 @@ pub fn PostOffice.duplicate(edit self, handle: Handle) -> Handle
   slot = @slot_of(handle)
   @network.add_handle(slot)
   issued = @handles.add(slot)
-  if @owners.owner_of(handle.slot) is some(owner) { @owners.add(issued.slot, owner) }
+  if @owners.owner_of(handle.slot) is some(owner) {
+    @owners.add(issued.slot, owner, slot, @network.is_ready(slot))
+  }
+
   issued
 }
 
@@ -235,6 +238,7 @@ pub fn PostOffice.send(edit self, handle: Handle, take body: Body, enclosed: [Ha
 
   to = partner_of(slot)
   @network.post(to, Letter { body, enclosure_count: enclosed.size })
+  @owners.set_ready(to, true)
   spec before = @network
   spec var sent = List<Size>()
   for done, each in enclosed {
@@ -297,9 +301,13 @@ pub fn PostOffice.receive(edit self, handle: Handle) -> Delivery<Body>
   }
 
   slot = @slot_of(handle)
-  letter = @network.take_letter(slot)
-    else return if @network.take_notice(slot) { :partner_closed } else { :empty }
+  letter = @network.take_letter(slot) else {
+    if not @network.take_notice(slot) { return :empty }
+    @owners.set_ready(slot, false)
+    return :partner_closed
+  }
 
+  @owners.set_ready(slot, @network.is_ready(slot))
   spec before = @network
   var received = List<Handle>()
   received.reserve(letter.enclosure_count)
@@ -313,8 +321,12 @@ pub fn PostOffice.receive(edit self, handle: Handle) -> Delivery<Body>
       @handles.get(received[at]) == before.enclosures.items[slot][at]
     }
 
-    issued = @handles.add(@network.deliver_enclosure(slot))
-    if @owners.owner_of(handle.slot) is some(owner) { @owners.add(issued.slot, owner) }
+    arrived = @network.deliver_enclosure(slot)
+    issued = @handles.add(arrived)
+    if @owners.owner_of(handle.slot) is some(owner) {
+      @owners.add(issued.slot, owner, arrived, @network.is_ready(arrived))
+    }
+
     received.push(issued)
   }
 
@@ -360,6 +372,13 @@ fn PostOffice.let_go(edit self, handle: Handle) {
   @just_closed.clear()
   @network.drop_handle(slot, edit @just_closed)
   @open_count -= @just_closed.size
+  wake_peers(edit @owners, @just_closed)
+}
+
+// The partner of an endpoint that has just closed has the notice waiting, unless it has closed too.
+// Then it has no handles to wake.
+fn wake_peers(edit owners: Owners, closed: [Size]) {
+  for slot in closed { owners.set_ready(partner_of(slot), true) }
 }
 
 // Closes every endpoint that no program could obtain, however many messages it received.
@@ -374,8 +393,10 @@ pub fn PostOffice.collect(edit self) -> ignorable Collection {
   claim never uses queues.Pool.cursor except [Network.search]
   claim result.examined <= (old @network).candidates().size
 
-  collection = @network.collect()
+  @just_closed.clear()
+  collection = @network.collect(edit @just_closed)
   @open_count -= collection.closed.size
+  wake_peers(edit @owners, @just_closed)
   prove every slot: Size {
     if @is_open(slot) { (old self).is_obtainable(slot) }
   } by {

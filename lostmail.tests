@@ -276,6 +276,30 @@ test "memory is reused, whether a message is read, dropped by a release or colle
   }
 }
 
+test "an exited program's memory is reused" {
+  var office = PostOffice<Text>.new(), room = List<Int>()
+  for _ in 0..20 {
+    pair = [office.start_program(), office.start_program()]
+    (left, right) = office.open_channel()
+    office.give(left, pair[0])
+    office.give(right, pair[1])
+    office.send(left, "unread", [office.duplicate(left)])
+    for program in pair { office.exit(program) }
+    expect office.roster.capacity() == 2
+    room.push(office.owners.capacity())
+  }
+
+  expect room.all(each => each == room[0])
+}
+
+test "a caller who starts no program needs no room for owners" {
+  var office = PostOffice<Text>.new()
+  (left, right) = office.open_channel()
+  office.hand_over(left, "a copy", office.duplicate(left))
+  for handle in [office.unwrap(right), left, right] { office.release(handle) }
+  expect office.owners.capacity() == 0
+}
+
 test "a collection examines just the suspects, and what's in transit behind them" {
   var office = PostOffice<Text>.new()
   for _ in 0..5000 { _ = office.open_channel() }

@@ -100,6 +100,13 @@ fn partner_of(slot: Size) -> Size {
   slot ^ 1
 }
 
+// Whether an endpoint has a letter or the notice waiting.
+fn Network.is_ready(self, slot: Size) -> Bool {
+  proved require slot < @endpoints.size
+
+  not @endpoints[slot].letters.is_empty() or @endpoints[slot].state is :notice_waiting
+}
+
 // Opens both ends of a channel, with one handle each, and returns the first one's slot.
 fn Network.open_pair(edit self, first: EndpointId, second: EndpointId) -> Size {
   proved require @is_settled()

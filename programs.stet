@@ -1,4 +1,4 @@
-// The calls for programs, which own handles and exit.
+// The calls for programs, which own handles, wake for mail and exit.
 
 part of lostmail
 
@@ -31,12 +31,12 @@ pub fn PostOffice.give(edit self, handle: Handle, program: Program)
     fails ExitedProgram | ForeignHandle | ForeignProgram | ReleasedHandle {
   @refuse_foreign(handle)
   @refuse_foreign_program(program)
-  _ = @slot_of(handle)
+  slot = @slot_of(handle)
   @require_running(program)
   if @owners.owner_of(handle.slot) == program.slot { return }
 
   @owners.remove(handle.slot)
-  @owners.add(handle.slot, program.slot)
+  @owners.add(handle.slot, program.slot, slot, @network.is_ready(slot))
 }
 
 // Releases every handle that the program owns, and returns the endpoints that this closed, in no
@@ -52,6 +52,22 @@ pub fn PostOffice.exit(edit self, program: Program) -> ignorable List<EndpointId
 
   @roster.remove(program)
   closed
+}
+
+// Returns the program's handles that would receive a message or the notice, by rising endpoint id.
+pub fn PostOffice.ready_handles(self, program: Program) -> List<Handle>
+    fails ExitedProgram | ForeignProgram {
+  @require_running(program)
+  var ready = @owners.ready_handles(program.slot).map(slot => @handles.at(slot) else never)
+  ready.sort_by_int(handle => Int(@network.endpoints[@handles.get(handle) else never].id))
+  ready
+}
+
+// Returns the programs that own a ready handle, in the order that they were started.
+pub fn PostOffice.ready_programs(self) -> List<Program> {
+  var ready = @owners.ready_programs().map(slot => @roster.at(slot) else never)
+  ready.sort_by_int(program => program.serial)
+  ready
 }
 
 fn PostOffice.require_running(self, program: Program) {

@@ -1,4 +1,4 @@
-// Programs, the handles that they own, and their exits.
+// Programs, the handles that they own, their wake-ups and their exits.
 
 import lostmail {
   EndpointId, ExitedProgram, ForeignHandle, ForeignProgram, Handle, PostOffice, Program,
@@ -95,6 +95,7 @@ test "refusals go by foreign handle, foreign program, released handle and exited
   for has_exited in [false, true] {
     if has_exited { other.exit(x) }
     expect office.exit(x) fails ForeignProgram {}
+    expect office.ready_handles(x) fails ForeignProgram {}
   }
 
   expect office.owner(a1) == p and office.open_count == 3
@@ -107,6 +108,7 @@ test "an exit closes what only the program held, and what only those queues held
   office.send(a1, "unread", [b2])
   office.release(b2)
   expect numbers(office.exit(p)) == [0, 1, 3] and office.open_count == 1
+  expect office.ready_programs() == [q] and office.ready_handles(q) == [b1]
   expect office.receive(b1) == :partner_closed
   expect office.receive(b1) == :empty
 }
@@ -118,22 +120,29 @@ test "a loop that an exit strands stays open until it's collected" {
   office.give(b2, r)
   office.send(b1, "for r", [a2])
   office.send(a1, "for q", [b2])
+  expect office.ready_programs() == [q, r]
   expect office.exit(q).is_empty()
   expect office.collect().closed.is_empty()
   expect office.exit(r).is_empty() and office.open_count == 4
+  expect office.ready_programs().is_empty()
   collection = office.collect()
   expect numbers(collection.closed) == [1, 3] and collection.examined == 2
+  expect office.ready_programs() == [p] and office.ready_handles(p) == [a1, b1]
 }
 
-test "an exited program isn't mistaken for the one that takes its place" {
-  var Desktop { office, p, a1, a2, .. } = Desktop()
+test "a program or an endpoint that reuses another's memory is new, and is listed as the newest" {
+  var Desktop { office, p, r, a1, a2, b1, b2, .. } = Desktop()
   office.exit(p)
   s = office.start_program()
   expect s != p
   for handle in [a1, a2] { office.release(handle) }
   (c1, c2) = office.open_channel()
-  office.give(c2, s)
+  for handle in [c2, b2] { office.give(handle, s) }
+  office.give(b1, r)
+  for handle in [c1, b1, b2] { office.send(handle, "hello") }
+  expect office.ready_programs() == [r, s] and office.ready_handles(s) == [b2, c2]
 
+  expect office.ready_handles(p) fails ExitedProgram {}
   expect office.give(c1, p) fails ExitedProgram {}
   expect office.exit(p) fails ExitedProgram {}
   expect office.owner(c1) is none and office.owner(c2) == s
@@ -151,4 +160,59 @@ test "a handle inside a body keeps its owner, and goes with that program's exit"
   expect office.receive(inbox) == :message(parcel, [])
   expect office.owner(parcel) == sender
   expect numbers(office.exit(sender)) == [3]
+}
+
+test "an exit wakes the peers, which stay ready until they've had their notices" {
+  var Desktop { office, p, q, a1, a2, b1, b2, .. } = Desktop()
+  for handle in [a1, b1] { office.give(handle, p) }
+  office.give(a2, q)
+  office.send(a1, "clipboard", [b2])
+  office.release(b2)
+  expect office.ready_programs() == [q]
+
+  _ = unwrap(edit office, a2)
+  office.send(a2, "bye")
+  expect numbers(office.exit(q)) == [1, 3]
+  expect office.ready_programs() == [p] and office.ready_handles(p) == [a1, b1]
+  expect office.receive(a1) == :message("bye", [])
+  expect office.ready_handles(p) == [a1, b1]
+  for handle in [a1, b1] { expect office.receive(handle) == :partner_closed }
+  expect office.ready_programs().is_empty()
+}
+
+test "all of an endpoint's owners wake, and all rest once any handle has read its mail" {
+  var Desktop { office, p, q, a1, a2, .. } = Desktop()
+  a3 = office.duplicate(a2)
+  a4 = office.duplicate(a2)
+  office.give(a2, q)
+  office.give(a3, p)
+  office.send(a1, "one")
+  expect office.ready_programs() == [p, q]
+  expect office.receive(a4) == :message("one", [])
+  expect office.ready_programs().is_empty()
+
+  office.release(a1)
+  expect office.ready_programs() == [p, q]
+  expect office.receive(a3) == :partner_closed
+  expect office.ready_programs().is_empty()
+  expect office.receive(a2) == :empty
+}
+
+test "mail that was already waiting wakes whoever is given the handle, or receives it" {
+  var Desktop { office, p, q, a1, a2, b1, b2, .. } = Desktop()
+  office.send(b1, "early")
+  office.release(b1)
+  office.send(a1, "parcel", [b2])
+  office.release(b2)
+  expect office.ready_programs().is_empty()
+
+  office.give(a2, q)
+  expect office.ready_programs() == [q] and office.ready_handles(q) == [a2]
+  b3 = unwrap(edit office, a2)
+  expect office.ready_programs() == [q] and office.ready_handles(q) == [b3]
+  office.give(b3, p)
+  expect office.ready_programs() == [p]
+  office.release(b3)
+  expect office.ready_programs().is_empty()
+  expect office.exit(p).is_empty()
 }
