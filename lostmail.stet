@@ -309,6 +309,7 @@ pub fn PostOffice.receive(edit self, handle: Handle) -> Delivery<Body>
 
   @owners.set_ready(slot, @network.is_ready(slot))
   spec before = @network
+  owner = @owners.owner_of(handle.slot)
   var received = List<Handle>()
   received.reserve(letter.enclosure_count)
   for done in 0..letter.enclosure_count {
@@ -323,8 +324,8 @@ pub fn PostOffice.receive(edit self, handle: Handle) -> Delivery<Body>
 
     arrived = @network.deliver_enclosure(slot)
     issued = @handles.add(arrived)
-    if @owners.owner_of(handle.slot) is some(owner) {
-      @owners.add(issued.slot, owner, arrived, @network.is_ready(arrived))
+    if owner is some(program) {
+      @owners.add(issued.slot, program, arrived, @network.is_ready(arrived))
     }
 
     received.push(issued)

@@ -1,6 +1,7 @@
 // Which program owns each handle, and which of those handles are ready. Handles, programs and
 // endpoints are all known here by their slots. Nothing is stored until a handle has an owner.
 
+import hint
 import ./groups { Groups }
 
 // The only group in `Owners.awake`.
@@ -57,11 +58,19 @@ internal fn Owners.remove(edit self, handle: Size) {
   @watching.remove(handle)
 }
 
-// Sets whether an endpoint's owned handles are ready. They always agree, so if nothing has changed,
-// this stops at the first.
-internal fn Owners.set_ready(edit self, endpoint: Size, is_ready: Bool) {
+// Sets whether an endpoint's owned handles are ready. Every send and receive calls this, so the
+// test is kept apart from the loop, where it can be inlined.
+internal inline fn Owners.set_ready(edit self, endpoint: Size, is_ready: Bool) {
+  // They always agree, so the first speaks for them all.
+  if @watching.first(endpoint) is some(first) and @is_ready(first) != is_ready {
+    @switch_to(endpoint, is_ready)
+  }
+}
+
+fn Owners.switch_to(edit self, endpoint: Size, is_ready: Bool) {
+  hint.no_inline()
   var next = @watching.first(endpoint)
-  while next is some(handle) and @is_ready(handle) != is_ready {
+  while next is some(handle) {
     if is_ready { @wake(handle) } else { @rest(handle) }
     next = @watching.next(handle)
   }
