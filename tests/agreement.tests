@@ -1,13 +1,18 @@
 // Makes the same calls on the package and on the plain model, and compares every answer.
 
-import lostmail { ForeignHandle, Handle, PartnerClosed, PostOffice, ReleasedHandle }
+import lostmail {
+  ExitedProgram, ForeignHandle, ForeignProgram, Handle, PartnerClosed, PostOffice, Program,
+  ReleasedHandle,
+}
 import random
 import ./model { Model }
 
-// A hold is a position in both `handles` and the model's `holds`.
+// A hold is a position in both `handles` and the model's `holds`, and a program's number is its
+// position in `programs`.
 type Twins {
   office: PostOffice<Int> = PostOffice.new(),
   handles: List<Handle> = [],
+  programs: List<Program> = [],
   model: Model = Model {},
   sent_count: Int = 0,
 }
@@ -20,14 +25,14 @@ fn Twins.open_channel(edit self) {
 
 fn Twins.duplicate(edit self, hold: Int) {
   @handles.push(@office.duplicate(@handles[hold]))
-  @model.holds.push(@model.holds[hold])
+  @model.duplicate(hold)
 }
 
 fn Twins.send(edit self, hold: Int, enclosed: [Int]) {
   @sent_count += 1
   handles = enclosed.map(each => @handles[each])
   endpoints = enclosed.filter_map(each => @model.holds[each])
-  from = @endpoint(hold)
+  from = @model.endpoint(hold)
   if endpoints.size < enclosed.size {
     expect @office.send(@handles[hold], @sent_count, handles) fails ReleasedHandle {}
   } else if not @model.is_partner_open(from) {
@@ -40,7 +45,7 @@ fn Twins.send(edit self, hold: Int, enclosed: [Int]) {
 
 // Returns whether there was anything to receive.
 fn Twins.receive(edit self, hold: Int) -> ignorable Bool {
-  expected = @model.receive(@endpoint(hold))
+  expected = @model.receive(hold)
   match @office.receive(@handles[hold]) {
     :empty => expect expected is none
     :partner_closed => expect expected == :notice
@@ -65,7 +70,35 @@ fn Twins.collect(edit self) {
   expect collection.closed.size <= collection.examined <= only_in_transit
 }
 
-fn Twins.endpoint(self, hold: Int) -> Int { @model.holds[hold] else panic("the hold is in use") }
+fn Twins.start_program(edit self) {
+  program = @office.start_program()
+  expect not @programs.has(program)
+  @programs.push(program)
+  @model.is_running.push(true)
+}
+
+fn Twins.give(edit self, hold: Int, program: Int) {
+  if @model.holds[hold] is none {
+    expect @office.give(@handles[hold], @programs[program]) fails ReleasedHandle {}
+  } else if not @model.is_running[program] {
+    expect @office.give(@handles[hold], @programs[program]) fails ExitedProgram {}
+  } else {
+    @office.give(@handles[hold], @programs[program])
+    @model.owners[hold] = program
+  }
+}
+
+fn Twins.exit(edit self, program: Int) {
+  if @model.is_running[program] {
+    expect @office.exit(@programs[program]).map(id => Int(id)).sorted() == @model.exit(program)
+  } else {
+    expect @office.exit(@programs[program]) fails ExitedProgram {}
+  }
+}
+
+fn Twins.running(self) -> List<Int> {
+  List.filled_by(@programs.size, number => Int(number)).filter(number => @model.is_running[number])
+}
 
 fn Twins.holds_in_use(self) -> List<Int> {
   List.filled_by(@handles.size, hold => Int(hold)).filter(hold => @model.holds[hold] is not none)
@@ -76,6 +109,7 @@ fn Twins.compare(self) {
   for hold, handle in @handles {
     endpoint = @model.holds[hold] else {
       expect @office.status(handle) fails ReleasedHandle {}
+      expect @office.owner(handle) fails ReleasedHandle {}
       continue
     }
 
@@ -83,6 +117,25 @@ fn Twins.compare(self) {
     expect Int(status.id) == endpoint and status.in_transit == @model.copy_count(endpoint)
     expect status.holders == status.in_transit + @model.handle_count(endpoint)
     expect status.is_partner_open == @model.is_partner_open(endpoint)
+    expect @office.owner(handle) == @model.owners.get(hold).map(owner => @programs[owner])
+  }
+
+  @compare_lists()
+}
+
+fn Twins.compare_lists(self) {
+  awake = @running().filter(number => not @model.ready_holds(number).is_empty())
+  expect @office.ready_programs() == awake.map(number => @programs[number])
+  for number, program in @programs {
+    if not @model.is_running[number] {
+      expect @office.ready_handles(program) fails ExitedProgram {}
+      continue
+    }
+
+    holds = @office.ready_handles(program)
+      .map(handle => @handles.find(handle) else panic("it was issued"))
+    expect holds.sorted() == @model.ready_holds(number)
+    expect holds.map(hold => @model.endpoint(hold)).is_sorted()
   }
 }
 
@@ -98,15 +151,17 @@ fn Twins.finish(edit self) {
 
   @compare()
   expect Set.of(@model.holds.filter_map(held => held)).size == @office.open_count
+  for program in @running() { @exit(program) }
   for each in @holds_in_use() { @release(each) }
-  expect @office.open_count == 0
+  expect @office.open_count == 0 and @office.ready_programs().is_empty()
 }
 
 // The model takes quadratic time in the number of handles, so test/scale.stet has the wide
 // messages.
 type Picks = List<u8> where it.size <= 32
 
-// A number picks one of the holds in use. But `enclose_any` may pick one that was released.
+// A number picks one of the holds in use, or a running program. But a step whose name ends in `any`
+// may pick one that was released, or has exited.
 type Step =
   | open
   | duplicate(u8)
@@ -116,11 +171,20 @@ type Step =
   | receive(u8)
   | release(u8)
   | collect
+  | start
+  | give(u8, u8)
+  | give_any(u8, u8)
+  | exit(u8)
+  | exit_any(u8)
 
-fn picked(holds: [Int], pick: u8) -> Int { holds[Int(pick) % holds.size] }
+fn picked(choices: [Int], pick: u8) -> Int { choices[Int(pick) % choices.size] }
 
 fn Twins.run(edit self, step: Step) {
   if @holds_in_use().is_empty() { @open_channel() }
+  if step is :give(_, _) | :give_any(_, _) | :exit(_) | :exit_any(_) and @running().is_empty() {
+    @start_program()
+  }
+
   holds = @holds_in_use()
   match step {
     :open => @open_channel()
@@ -134,6 +198,11 @@ fn Twins.run(edit self, step: Step) {
     :receive(pick) => @receive(picked(holds, pick))
     :release(pick) => @release(picked(holds, pick))
     :collect => @collect()
+    :start => @start_program()
+    :give(pick, to) => @give(picked(holds, pick), picked(@running(), to))
+    :give_any(pick, to) => @give(Int(pick) % @handles.size, Int(to) % @programs.size)
+    :exit(pick) => @exit(picked(@running(), pick))
+    :exit_any(pick) => @exit(Int(pick) % @programs.size)
   }
 }
 
@@ -154,6 +223,7 @@ fn Twins.refuse(edit self, foreign: Handle, picks: Picks) {
   expect @office.duplicate(foreign) fails ForeignHandle {}
   expect @office.receive(foreign) fails ForeignHandle {}
   expect @office.release(foreign) fails ForeignHandle {}
+  expect @office.owner(foreign) fails ForeignHandle {}
   own = picks.map(pick => @handles[Int(pick) % @handles.size])
   for at in 0..=own.size {
     var mixed = copy own
@@ -162,18 +232,29 @@ fn Twins.refuse(edit self, foreign: Handle, picks: Picks) {
   }
 }
 
+fn Twins.refuse_program(edit self, foreign: Program, foreign_handle: Handle) {
+  expect @office.exit(foreign) fails ForeignProgram {}
+  expect @office.ready_handles(foreign) fails ForeignProgram {}
+  for handle in @handles { expect @office.give(handle, foreign) fails ForeignProgram {} }
+  for program in @programs + [foreign] {
+    expect @office.give(foreign_handle, program) fails ForeignHandle {}
+  }
+}
+
 type Turn { is_first: Bool, step: Step, stray: u8, picks: Picks }
 
-test "two offices answer only to their own handles" (first: Int, second: Int, turns: List<Turn>) {
+test "two offices answer only to what's their own" (first: Int, second: Int, turns: List<Turn>) {
   if first == second { return }
   var pair = [first, second].map(number => Twins { office: PostOffice.new(number) })
   for edit twins in pair { twins.open_channel() }
   for turn in turns {
     strays = pair[Int(turn.is_first)].handles
     foreign = strays[Int(turn.stray) % strays.size]
+    foreign_programs = pair[Int(turn.is_first)].programs
     edit twins = pair[Int(not turn.is_first)]
     twins.run(turn.step)
     twins.refuse(foreign, turn.picks)
+    for program in foreign_programs { twins.refuse_program(program, foreign) }
     twins.compare()
   }
 
@@ -197,6 +278,31 @@ test "long runs get the model's answers" (seed: u32) {
     }
 
     twins.compare()
+  }
+
+  twins.finish()
+}
+
+// Most handles have an owner here, and both lists are compared after every call.
+test "long runs of programs get the model's answers" (seed: u32) {
+  var twins = Twins {}, rng = random.new(seed)
+  for _ in 0..3 { twins.start_program() }
+  for _ in 0..150 {
+    picks = List.filled_by(2, _ => u8(rng.below(256)))
+    twins.run(match rng.below(24) {
+      0 | 1 => :open
+      2 => :duplicate(picks[0])
+      3 | 4 => :send(picks[0], picks[1..=rng.below(2)])
+      5..=7 => :hand_over(picks[0], picks[1])
+      8..=13 => :receive(picks[0])
+      14..=19 => :give(picks[0], picks[1])
+      20 => :release(picks[0])
+      21 => :start
+      22 => :exit(picks[0])
+      else => :collect
+    })
+
+    twins.compare_lists()
   }
 
   twins.finish()

@@ -7,7 +7,14 @@ pub data ModelEndpoint { partner: Int, is_open: Bool = true, queue: List<Mail> =
 
 // An endpoint's number is its position. `holds` has one entry for each handle that was ever issued,
 // which is none once that handle has been released.
-pub data Model { endpoints: List<ModelEndpoint> = [], holds: List<Int?> = [] }
+pub data Model {
+  endpoints: List<ModelEndpoint> = [],
+  holds: List<Int?> = [],
+
+  // Programs are numbered in the order that they were started. `owners` is by hold.
+  is_running: List<Bool> = [],
+  owners: Map<Int, Int> = Map(),
+}
 
 pub fn Model.open_channel(edit self) {
   first = @endpoints.size
@@ -24,15 +31,19 @@ pub fn Model.send(edit self, from: Int, body: Int, take enclosed: List<Int>) {
   @endpoints[partner].queue.push(:letter(body, enclosed))
 }
 
-pub fn Model.receive(edit self, endpoint: Int) -> Mail? {
+pub fn Model.duplicate(edit self, hold: Int) { @issue(@endpoint(hold), via: hold) }
+
+pub fn Model.receive(edit self, hold: Int) -> Mail? {
+  endpoint = @endpoint(hold)
   if @endpoints[endpoint].queue.is_empty() { return none }
   mail = @endpoints[endpoint].queue.remove(0)
-  for enclosed in mail.enclosed() { @holds.push(enclosed) }
+  for enclosed in mail.enclosed() { @issue(enclosed, via: hold) }
   mail
 }
 
 pub fn Model.release(edit self, hold: Int) {
   @holds[hold] = none
+  @owners.swap_remove(hold)
   while @open().first_where(each => @handle_count(each) + @copy_count(each) == 0) is some(unheld) {
     @close(unheld)
   }
@@ -42,10 +53,7 @@ pub fn Model.release(edit self, hold: Int) {
 pub fn Model.collect(edit self) -> List<Int> {
   var trial = copy self, hold = 0
   while hold < trial.holds.size {
-    if trial.holds[hold] is some(endpoint) {
-      while trial.receive(endpoint) is not none {}
-    }
-
+    while trial.holds[hold] is not none and trial.receive(hold) is not none {}
     hold += 1
   }
 
@@ -53,6 +61,20 @@ pub fn Model.collect(edit self) -> List<Int> {
   for endpoint in stranded { @close(endpoint) }
   stranded
 }
+
+// Returns the endpoints that it closed, in order.
+pub fn Model.exit(edit self, program: Int) -> List<Int> {
+  were_open = @open()
+  for hold in @owned_by(program) { @release(hold) }
+  @is_running[program] = false
+  were_open.filter(endpoint => not @endpoints[endpoint].is_open)
+}
+
+pub fn Model.ready_holds(self, program: Int) -> List<Int> {
+  @owned_by(program).filter(hold => not @endpoints[@endpoint(hold)].queue.is_empty())
+}
+
+pub fn Model.endpoint(self, hold: Int) -> Int { @holds[hold] else panic("the hold is in use") }
 
 pub fn Model.open(self) -> List<Int> {
   List.filled_by(@endpoints.size, number => Int(number)).filter(each => @endpoints[each].is_open)
@@ -62,6 +84,15 @@ pub fn Model.handle_count(self, endpoint: Int) -> Int { @holds.count(hold => hol
 
 pub fn Model.copy_count(self, endpoint: Int) -> Int {
   @endpoints.sum(each => each.queue.sum(mail => mail.enclosed().count(sent => sent == endpoint)))
+}
+
+fn Model.issue(edit self, endpoint: Int, via: Int) {
+  if @owners.get(via) is some(owner) { @owners[@holds.size] = owner }
+  @holds.push(endpoint)
+}
+
+fn Model.owned_by(self, program: Int) -> List<Int> {
+  @owners.keys().filter(hold => @owners[hold] == program).sorted()
 }
 
 fn Model.close(edit self, endpoint: Int) {
