@@ -1,51 +1,92 @@
 // A tiling desktop, whose compositor has a channel to each window. Two windows are each sent a copy
 // of the other's endpoint, and exit before they've read it.
 
-import lostmail { Handle, PostOffice }
+import lostmail { Handle, PostOffice, Program }
 
-fn read_mail(edit office: PostOffice<Text>, reader: Str, handle: Handle) {
+type Desktop { office: PostOffice<Text>, compositor: Program, names: Map<Program, Text> }
+
+// `own_end` is the window's handle, and `compositor_end` is the compositor's.
+data Window { program: Program, own_end: Handle, compositor_end: Handle }
+
+fn Desktop.new() -> Desktop {
+  var office = PostOffice<Text>.new()
+  compositor = office.start_program()
+  Desktop { office, compositor, names: Map.of_pairs([(compositor, "compositor")]) }
+}
+
+fn Desktop.open_window(edit self, name: Str) -> Window {
+  program = @office.start_program()
+  @names[program] = name
+  (compositor_end, own_end) = @office.open_channel()
+  @office.give(compositor_end, @compositor)
+  @office.give(own_end, program)
+  Window { program, own_end, compositor_end }
+}
+
+// Serves whichever programs are ready, until none is. It never looks at an idle one.
+fn Desktop.serve(edit self) {
   loop {
-    match office.receive(handle) {
-      :message(body, enclosed) => {
-        Console.print("{reader}: got \"{body}\"")
-        for each in enclosed { office.release(each) }  // Each one that arrives is a new hold.
-      }
-      :partner_closed => Console.print("{reader}: the other end has closed")
-      :empty => return
+    ready = @office.ready_programs()
+    if ready.is_empty() { return }
+    for program in ready {
+      for handle in @office.ready_handles(program) { @read_one(program, handle) }
     }
   }
 }
 
-fn collect(edit office: PostOffice<Text>) {
-  before = office.open_count
-  collection = office.collect()
+fn Desktop.read_one(edit self, program: Program, handle: Handle) {
+  reader = "{@names[program]}, on endpoint {Int(@office.status(handle).id)}"
+  match @office.receive(handle) {
+    // Any handles that came with it are now the program's, and go when it exits.
+    :message(body, _) => {
+      Console.print("{reader}: got \"{body}\"")
+      if body == "what time is it?" { @office.send(handle, "it's noon") }
+    }
+    :partner_closed => {
+      Console.print("{reader}: the other end has closed")
+      @office.release(handle)
+    }
+    :empty => {}  // Another handle to the same endpoint got there first.
+  }
+}
+
+fn Desktop.exit(edit self, window: Window) {
+  name = @names.swap_remove(window.program) else panic("the window is open")
+  Console.print("The {name} exits, which closes {@office.exit(window.program).size}.")
+}
+
+fn Desktop.collect(edit self) {
+  before = @office.open_count
+  collection = @office.collect()
   Console.print(
     "collector: examined {collection.examined} of {before}, and closed {collection.closed.size}"
   )
 }
 
 fn main() {
-  var office = PostOffice<Text>.new()
-  for _ in 0..2000 { _ = office.open_channel() }  // The rest of the desktop.
-  (to_clock, clock) = office.open_channel()
-  (to_editor, editor) = office.open_channel()
+  var desktop = Desktop()
+  clock = desktop.open_window("clock")
+  editor = desktop.open_window("editor")
+  terminal = desktop.open_window("terminal")
+  for _ in 0..2000 { _ = desktop.open_window("idle window") }
 
-  office.send(clock, "it's noon")
-  office.send(to_clock, "dock beside the editor", [editor])
-  office.send(to_editor, "dock beside the clock", [clock])
+  desktop.office.send(clock.compositor_end, "what time is it?")
+  desktop.serve()
+
+  // Nothing else holds the terminal's endpoint, so the compositor is told at once.
+  desktop.exit(terminal)
+  desktop.serve()
 
   // The editor's endpoint survives, since the clock could still receive it.
-  Console.print("The editor exits.")
-  office.release(editor)
-  collect(edit office)
-  read_mail(edit office, "editor's peer", to_editor)
+  desktop.office.send(clock.compositor_end, "dock beside the editor", [editor.own_end])
+  desktop.office.send(editor.compositor_end, "dock beside the clock", [clock.own_end])
+  desktop.exit(editor)
+  desktop.collect()
 
   // Each endpoint is now only in the other's queue. The compositor can send to both, but that
   // doesn't keep them alive.
-  Console.print("The clock exits.")
-  office.release(clock)
-  office.send(to_clock, "are you there?")
-  collect(edit office)
-  read_mail(edit office, "editor's peer", to_editor)
-  read_mail(edit office, "clock's peer", to_clock)
+  desktop.exit(clock)
+  desktop.office.send(clock.compositor_end, "are you there?")
+  desktop.collect()
+  desktop.serve()
 }
