@@ -1,6 +1,7 @@
-// Runs the package on a million endpoints, checks the answers, and prints how long each job took.
+// Runs the package on a million endpoints or programs, checks the answers, and prints how long each
+// job took.
 
-import lostmail { Collection, Handle, PostOffice }
+import lostmail { Collection, Handle, PostOffice, Program }
 
 const million = 1_000_000
 
@@ -52,13 +53,13 @@ fn small_loop(edit office: PostOffice<Int>) {
   for peer in peers { office.release(peer) }
 }
 
-// Returns the time for 100 of those. It's the best of several tries, so that a busy machine doesn't
+// Returns the time for 100 rounds. It's the best of several tries, so that a busy machine doesn't
 // count.
-fn time_small_loops(edit office: PostOffice<Int>) -> Duration {
+fn time_rounds<E>(round: fn() fails E) -> Duration fails E {
   var best = 1h
   for _ in 0..10 {
     start = Clock.monotonic()
-    for _ in 0..100 { small_loop(edit office) }
+    for _ in 0..100 { round() }
     best = min(best, Clock.monotonic() - start)
   }
 
@@ -67,12 +68,12 @@ fn time_small_loops(edit office: PostOffice<Int>) -> Duration {
 
 fn small_loops_in_a_crowd() {
   var office = PostOffice<Int>.new()
-  alone = time_small_loops(edit office)
+  alone = time_rounds(() => small_loop(edit office))
 
   // Half of the crowd is held. The other half is in transit, where the loops don't lead to it.
   _ = nest(edit office, million / 2, is_loop: false)
   office.collect()
-  crowded = time_small_loops(edit office)
+  crowded = time_rounds(() => small_loop(edit office))
   Console.print("100 loops of 10: {alone.micros()} us alone, {crowded.micros()} us in a crowd")
 
   // Even a glance at each of them would make it hundreds of times slower.
@@ -130,10 +131,95 @@ fn wide_messages() {
   check_notices(edit office, [peer])
 }
 
+// Starts a program with a channel to the compositor. Returns it, and the compositor's handle.
+fn open_window(edit office: PostOffice<Int>, compositor: Program) -> (Program, Handle) {
+  window = office.start_program()
+  (to_window, inbox) = office.open_channel()
+  office.give(to_window, compositor)
+  office.give(inbox, window)
+  (window, to_window)
+}
+
+// A window starts, wakes for a message and exits, which wakes the compositor.
+fn short_life(edit office: PostOffice<Int>, compositor: Program) {
+  (window, to_window) = open_window(edit office, compositor)
+  office.send(to_window, 0)
+  insist(office.ready_programs() == [window], "just the window")
+  insist(office.ready_handles(window).size == 1, "its one handle")
+  insist(office.exit(window).size == 1, "that its endpoint closes")
+  insist(office.ready_handles(compositor) == [to_window], "just the window's peer")
+  office.release(to_window)
+}
+
+fn short_lives_in_a_crowd() {
+  var office = PostOffice<Int>.new()
+  compositor = office.start_program()
+  alone = time_rounds(() => short_life(edit office, compositor))
+  windows = List.filled_by(million / 2, _ => open_window(edit office, compositor))
+  crowded = time_rounds(() => short_life(edit office, compositor))
+  Console.print("100 short programs: {alone.micros()} us alone, {crowded.micros()} us in a crowd")
+  insist(crowded < alone * 10, "that other handles and programs don't slow a list or an exit")
+
+  timed("close half a million windows' peers in one exit", () => {
+    insist(office.exit(compositor).size == windows.size, "each of the compositor's endpoints")
+  })
+
+  timed("list them", () => {
+    insist(office.ready_programs() == windows.map(window => window.0), "each window, in order")
+  })
+}
+
+// Only a change in an endpoint's readiness may cost anything for each of its handles, and then only
+// for those that are owned.
+fn crowded_endpoint() {
+  var office = PostOffice<Int>.new()
+  reader = office.start_program()
+  (sender, inbox) = office.open_channel()
+  spare = office.duplicate(inbox)
+  office.give(inbox, reader)
+  alone = time_rounds(() => pass_message(edit office, sender, inbox))
+
+  for _ in 0..million / 2 { _ = office.duplicate(spare) }
+  unowned = time_rounds(() => pass_message(edit office, sender, inbox))
+  insist(unowned < alone * 10, "that handles with no owner don't slow a wake-up")
+
+  for _ in 1..million / 2 { _ = office.duplicate(inbox) }
+  idle = time_rounds(() => insist(office.receive(inbox) is :empty, "no mail"))
+  timed("wake half a million handles to one endpoint", () => office.send(sender, 0))
+  busy = time_rounds(() => pass_message(edit office, sender, inbox))
+  insist(max(idle, busy) < alone * 10, "that owned handles cost nothing if they stay as they are")
+  insist(office.ready_handles(reader).size == million / 2, "each of the reader's handles")
+  insist(office.exit(reader).is_empty(), "that the other handles keep it open")
+}
+
+fn pass_message(edit office: PostOffice<Int>, sender: Handle, inbox: Handle) {
+  office.send(sender, 0)
+  insist(office.receive(inbox) is :message(_, []), "a message")
+}
+
+fn exit_with_long_chain() {
+  var office = PostOffice<Int>.new()
+  (first, peers) = nest(edit office, million, is_loop: false)
+  holder = office.start_program()
+  watcher = office.start_program()
+  office.give(first, holder)
+  for peer in peers { office.give(peer, watcher) }
+  timed("exit with a chain of a million", () => {
+    insist(office.exit(holder).size == million, "the whole chain")
+  })
+
+  timed("list its peers", () => insist(office.ready_handles(watcher) == peers, "each, in order"))
+  check_notices(edit office, peers)
+  insist(office.ready_programs().is_empty(), "nobody left awake")
+}
+
 fn main() {
   small_loops_in_a_crowd()
   long_loop()
   long_chain()
   busy_channel()
   wide_messages()
+  short_lives_in_a_crowd()
+  crowded_endpoint()
+  exit_with_long_chain()
 }
