@@ -26,7 +26,7 @@ fn Network.collect(edit self, edit closed_slots: List<Size>) -> Collection {
   proved require @is_settled() and closed_slots.is_empty()
   claim @is_settled() and @suspects.is_empty()
   claim @only_closes(old self) and @keeps_copies(old self) and @keeps_handles(old self)
-  claim @has_closed(old self, result.closed)
+  claim @has_closed(old self, result.closed) and @lists_closed(old self, closed_slots)
   claim result.examined <= (old self).candidates().size
 
   @gather_suspects()
@@ -169,7 +169,7 @@ fn Network.close_suspects(edit self, edit closed_slots: List<Size>) -> List<Endp
     and @lists_outside_copies()
   claim @is_settled() and @suspects.is_empty()
   claim @only_closes(old self) and @keeps_copies(old self) and @keeps_handles(old self)
-  claim @has_closed(old self, result)
+  claim @has_closed(old self, result) and @lists_closed(old self, closed_slots)
 
   var closed = List<EndpointId>()
   while @suspects.pop() is some(Suspect { slot, .. }) {
@@ -183,7 +183,7 @@ fn Network.close_suspects(edit self, edit closed_slots: List<Size>) -> List<Endp
     }
 
     // The result lists just what has closed so far.
-    invariant @has_closed(old self, closed)
+    invariant @has_closed(old self, closed) and @lists_closed(old self, closed_slots)
     decreases @suspects.size
 
     @endpoints[slot].suspect_position = none

@@ -35,6 +35,7 @@ pub fn Table.capacity(self) -> Size { @slots.size }
 pub fn Table.add(edit self, endpoint: Size) -> Handle {
   claim @get(result) == endpoint
   claim (old self).get(result) is none and not (old self).has_expired(result)
+  claim (old self).endpoint_at(result.slot) is none and @keeps_all_but(old self, result.slot)
   claim every other: Handle { other == result or @get(other) == (old self).get(other) }
   claim every other: Handle {
     if (old self).has_expired(other) { @has_expired(other) }
@@ -69,6 +70,9 @@ pub fn Table.get(self, handle: Handle) -> Size? {
 
 // The handle that's in a slot.
 pub fn Table.at(self, slot: Size) -> Handle? {
+  claim (result is none) == (@endpoint_at(slot) is none)
+  claim if result is some(handle) { handle.slot == slot and @get(handle) == @endpoint_at(slot) }
+
   Slot { generation, endpoint } = try @slots.get(slot)
   if endpoint is none { none } else { Handle { office_number: @office_number, slot, generation } }
 }
@@ -77,6 +81,7 @@ pub fn Table.at(self, slot: Size) -> Handle? {
 pub fn Table.remove(edit self, handle: Handle) -> Size? {
   claim result == (old self).get(handle)
   claim if result is none { identical(self, old self) } else { @has_expired(handle) }
+  claim @keeps_all_but(old self, handle.slot)
   claim every other: Handle { other == handle or @get(other) == (old self).get(other) }
   claim every other: Handle {
     if (old self).has_expired(other) { @has_expired(other) }
@@ -110,6 +115,18 @@ pub spec fn Table.extends(self, before: Table, added: [Handle]) -> Bool {
       } else {
         @get(handle) == before.get(handle)
       }
+  }
+}
+
+pub spec fn Table.endpoint_at(self, slot: Size) -> Size? {
+  claim if result is some(endpoint) { @count_for(endpoint) > 0 }
+
+  (try @slots.get(slot)).endpoint
+}
+
+pub spec fn Table.keeps_all_but(self, before: Table, changed: Size) -> Bool {
+  every slot: Size {
+    slot == changed or @endpoint_at(slot) == before.endpoint_at(slot)
   }
 }
 

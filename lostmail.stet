@@ -10,7 +10,7 @@ must be proved
 must terminate
 
 part collector, network, programs, rules
-part proofs/collecting, proofs/mail, proofs/obtaining, proofs/terms
+part proofs/collecting, proofs/mail, proofs/obtaining, proofs/owning, proofs/terms
 
 import ./handles
 import ./owners { Owners }
@@ -68,6 +68,10 @@ pub type PostOffice<Body: Owned> {
 
   // An endpoint's holders are its handles plus its copies in transit.
   claim every slot: Size { @handles.count_for(slot) == @network.handle_count(slot) }
+
+  // What's recorded for the programs agrees with the handles and the queues.
+  claim @roster.office_number == @number() and are_in_step(@owners, @handles, @roster)
+  claim @network.is_mirrored(@owners)
 
   // No two endpoints have the same id, even if one closed long ago, since the next id never goes
   // back.
@@ -131,6 +135,24 @@ pub type PostOffice<Body: Owned> {
     }
   }
 
+  // A handle keeps its owner, or stays without one, until it's given away or released.
+  claim every pub method except [give] {
+    every held: Handle {
+      if (old self).is_held(held) and @is_held(held) {
+        @owner_of(held) == (old self).owner_of(held)
+      }
+    }
+  }
+
+  // No other call starts or ends a program, and one that has exited never runs again.
+  claim every pub method except [start_program, exit] { identical(@roster, old @roster) }
+  claim every pub method {
+    every program: Program {
+      (if (old self).has_started(program) { @has_started(program) })
+        and if (old self).has_exited(program) { @has_exited(program) }
+    }
+  }
+
 // Whatever calls have been made, a handle is never foreign to its issuer. To an office with another
 // number, it's foreign and means nothing.
 pub proof fn belongs_to_its_issuer<Body: Owned, OtherBody: Owned>(
@@ -151,6 +173,7 @@ pub fn PostOffice.new(number: Int = 0) -> PostOffice<Body> {
   claim never panics
   claim result.number() == number and result.opened_count == 0
   claim result.open_count == 0 and every handle: Handle { not result.is_held(handle) }
+  claim every program: Program { not result.is_running(program) }
 
   PostOffice {
     network: Network.new(),
@@ -173,6 +196,7 @@ pub fn PostOffice.open_channel(edit self) -> (Handle, Handle) {
     and @id_of(slot) == EndpointId(old @opened_count)
     and @id_of(partner(slot)) == EndpointId(old @opened_count + 1)
   claim @opened_count == old @opened_count + 2
+  claim @owner_of(result.0) is none and @owner_of(result.1) is none
 
   first = EndpointId(@opened_count)
   handles.advance(edit @opened_count)
@@ -190,16 +214,15 @@ pub fn PostOffice.duplicate(edit self, handle: Handle) -> Handle
   claim (fails ForeignHandle) == (old self).is_foreign(handle)
   claim if fails { identical(self, old self) }
   claim if succeeds {
-    @has_issued(old self, [result]) and @endpoint_of(result) == @endpoint_of(handle)
+    @has_issued(old self, [result])
+      and @endpoint_of(result) == @endpoint_of(handle)
+      and @owner_of(result) == @owner_of(handle)
   }
 
   slot = @slot_of(handle)
   @network.add_handle(slot)
   issued = @handles.add(slot)
-  if @owners.owner_of(handle.slot) is some(owner) {
-    @owners.add(issued.slot, owner, slot, @network.is_ready(slot))
-  }
-
+  if @owners.owner_of(handle.slot) is some(owner) { @adopt([issued], owner) }
   issued
 }
 
@@ -272,6 +295,11 @@ pub fn PostOffice.receive(edit self, handle: Handle) -> Delivery<Body>
   claim (fails ForeignHandle) == (old self).is_foreign(handle)
   claim if fails { identical(self, old self) }
 
+  claim if succeeds { (result is not :empty) == (old self).is_ready(handle) }
+  claim if succeeds and result is :message(_, received) {
+    every each in received { @owner_of(each) == @owner_of(handle) }
+  }
+
   // It takes the oldest message, whole, and leaves every other.
   claim if succeeds and (old self).endpoint_of(handle) is some(at) {
     mail = (old self).mail(at)
@@ -308,8 +336,8 @@ pub fn PostOffice.receive(edit self, handle: Handle) -> Delivery<Body>
   }
 
   @owners.set_ready(slot, @network.is_ready(slot))
+  proof removes_message(old @network.letters.items[slot], old @network.enclosures.items[slot])
   spec before = @network
-  owner = @owners.owner_of(handle.slot)
   var received = List<Handle>()
   received.reserve(letter.enclosure_count)
   for done in 0..letter.enclosure_count {
@@ -318,19 +346,20 @@ pub fn PostOffice.receive(edit self, handle: Handle) -> Delivery<Body>
       == before.enclosures.items.with_item_at(slot, before.enclosures.items[slot][done..])
     invariant every each: Size { @handles.count_for(each) == @network.handle_count(each) }
     invariant @handles.extends(old @handles, received)
+    invariant are_in_step(@owners, @handles, @roster)
     invariant received.size == done and every at in 0..done {
       @handles.get(received[at]) == before.enclosures.items[slot][at]
     }
 
-    arrived = @network.deliver_enclosure(slot)
-    issued = @handles.add(arrived)
-    if owner is some(program) {
-      @owners.add(issued.slot, program, arrived, @network.is_ready(arrived))
-    }
-
-    received.push(issued)
+    received.push(@handles.add(@network.deliver_enclosure(slot)))
   }
 
+  // These steps keep the proof quick, since `adopt` needs all of PostOffice's claims to hold again.
+  prove @network.letters.items[slot].size == old @network.letters.items[slot].size - 1
+    and enclosure_total(@network.letters.items[slot]) == @network.enclosures.items[slot].size
+  prove @network.matches_letters_but(no_slot)
+  prove identical(@mail(slot), (old self).mail(slot)[1..])
+  if @owners.owner_of(handle.slot) is some(owner) { @adopt(received, owner) }
   :message(letter.body, received)
 }
 
@@ -367,19 +396,41 @@ pub fn PostOffice.release(edit self, handle: Handle) fails ForeignHandle | Relea
 // Releases a handle that's held, and leaves what that closed in `just_closed`.
 fn PostOffice.let_go(edit self, handle: Handle) {
   proved require @is_held(handle)
+  claim @was_released(handle) and not @is_held(handle)
+  claim every other: Handle {
+    (other == handle or @endpoint_of(other) == (old self).endpoint_of(other))
+      and if (old self).was_released(other) { @was_released(other) }
+  }
+
+  claim @owners.owner_of(handle.slot) is none
+  claim every other: Size {
+    other == handle.slot or @owners.owner_of(other) == (old @owners).owner_of(other)
+  }
+
+  claim @network.only_closes(old @network) and @network.keeps_copies(old @network)
+  claim @network.lists_closed(old @network, @just_closed)
 
   slot = @handles.remove(handle) else never
   @owners.remove(handle.slot)
   @just_closed.clear()
   @network.drop_handle(slot, edit @just_closed)
   @open_count -= @just_closed.size
+  spec asleep = @owners
   wake_peers(edit @owners, @just_closed)
+  proof stays_mirrored(old @network, @network, asleep, @owners, @just_closed)
 }
 
 // The partner of an endpoint that has just closed has the notice waiting, unless it has closed too.
 // Then it has no handles to wake.
 fn wake_peers(edit owners: Owners, closed: [Size]) {
-  for slot in closed { owners.set_ready(partner_of(slot), true) }
+  proved require owners.is_uniform() and every slot in closed { slot < Size.max_items() }
+  claim has_woken(owners, old owners, closed)
+
+  for done, slot in closed {
+    invariant has_woken(owners, old owners, closed[..done])
+
+    owners.set_ready(partner_of(slot), true)
+  }
 }
 
 // Closes every endpoint that no program could obtain, however many messages it received.
@@ -398,6 +449,7 @@ pub fn PostOffice.collect(edit self) -> ignorable Collection {
   collection = @network.collect(edit @just_closed)
   @open_count -= collection.closed.size
   wake_peers(edit @owners, @just_closed)
+  proof stays_mirrored(old @network, @network, old @owners, @owners, @just_closed)
   prove every slot: Size {
     if @is_open(slot) { (old self).is_obtainable(slot) }
   } by {

@@ -103,6 +103,7 @@ fn partner_of(slot: Size) -> Size {
 // Whether an endpoint has a letter or the notice waiting.
 fn Network.is_ready(self, slot: Size) -> Bool {
   proved require slot < @endpoints.size
+  claim result == @has_delivery(slot)
 
   not @endpoints[slot].letters.is_empty() or @endpoints[slot].state is :notice_waiting
 }
@@ -245,7 +246,7 @@ fn Network.drop_handle(edit self, slot: Size, edit closed: List<Size>) {
   proved require @is_settled() and @handle_count(slot) > 0 and closed.is_empty()
   claim @is_settled() and @only_closes(old self) and @keeps_copies(old self)
   claim @drops_handle(old self, slot)
-  claim closed.size == (old self).open_total() - @open_total()
+  claim @lists_closed(old self, closed)
 
   @drop_holder(slot)
 
@@ -255,7 +256,7 @@ fn Network.drop_handle(edit self, slot: Size, edit closed: List<Size>) {
       and @lists_unheld()
       and @only_closes(old self)
       and @keeps_copies(old self)
-    invariant closed.size == (old self).open_total() - @open_total()
+    invariant @lists_closed(old self, closed)
     decreases @open_total()
 
     @drop_unheld(unheld)
@@ -268,6 +269,9 @@ fn Network.drop_unheld(edit self, unheld: Size) {
   proved require @is_open(unheld) and @is_tracked() and @lists_unheld_but(unheld)
   claim @is_tracked() and @lists_unheld() and @only_closes(old self) and @keeps_copies(old self)
   claim @keeps_handles(old self) and @open_total() == (old self).open_total() - 1
+  claim every slot: Size {
+    @is_open(slot) == ((old self).is_open(slot) and slot != unheld)
+  }
 
   while @take_enclosure(unheld) is some(enclosed) {
     invariant @is_tracked() and @lists_unheld_but(unheld)

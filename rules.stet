@@ -98,3 +98,40 @@ pub spec fn PostOffice.leads_to(self, handle: Handle, slot: Size) -> Bool {
 pub spec fn PostOffice.is_obtainable(self, slot: Size) -> Bool {
   any handle: Handle { @leads_to(handle, slot) }
 }
+
+pub spec fn PostOffice.is_foreign_program(self, program: Program) -> Bool {
+  program.office_number != @number()
+}
+
+pub spec fn PostOffice.is_running(self, program: Program) -> Bool { @roster.has(program) }
+
+// Every program that the office has returned is one of these from then on.
+pub spec fn PostOffice.has_started(self, program: Program) -> Bool {
+  not @is_foreign_program(program) and program.serial < @roster.started_count
+}
+
+pub spec fn PostOffice.has_exited(self, program: Program) -> Bool {
+  @has_started(program) and not @is_running(program)
+}
+
+// `start_program` claims that this is the order of its calls.
+pub spec fn started_before(first: Program, second: Program) -> Bool { first.serial < second.serial }
+
+pub spec fn PostOffice.owner_of(self, handle: Handle) -> Program? {
+  if @is_held(handle) and @owners.owner_of(handle.slot) is some(slot) {
+    @roster.at(slot)
+  } else {
+    none
+  }
+}
+
+// `receive` claims that this is when it gives a message or the notice.
+pub spec fn PostOffice.is_ready(self, handle: Handle) -> Bool {
+  @endpoint_of(handle) is some(slot)
+    and (not @mail(slot).is_empty() or (not @is_open(partner(slot)) and not @has_read_notice(slot)))
+}
+
+// The id of the endpoint that a handle holds.
+pub spec fn PostOffice.id_held_by(self, handle: Handle) -> Int {
+  if @endpoint_of(handle) is some(slot) and @id_of(slot) is some(id) { Int(id) } else { -1 }
+}

@@ -19,6 +19,16 @@ proof fn appends_message<Body: Owned>(
   }
 }
 
+proof fn removes_message<Body: Owned>(letters: [Letter<Body>], enclosures: [Size]) {
+  require enclosure_total(letters) == enclosures.size, letters.size > 0
+
+  spec count = letters[0].enclosure_count
+
+  claim count <= enclosures.size and enclosure_total(letters[1..]) == enclosures.size - count
+  claim identical(messages(letters, enclosures)[1..], messages(letters[1..], enclosures[count..]))
+  claim messages(letters, enclosures)[0].enclosed == enclosures[..count]
+}
+
 proof fn shares_out<Body: Owned>(letters: [Letter<Body>], enclosures: [Size], slot: Size) {
   require enclosure_total(letters) == enclosures.size
   claim enclosures.has(slot)

@@ -158,3 +158,12 @@ spec fn Network.matches_letters_but(self, changing: Int) -> Bool {
 spec fn enclosure_total<Body: Owned>(letters: [Letter<Body>]) -> Int {
   letters.sum(letter => letter.enclosure_count)
 }
+
+// `slots` has an entry for each endpoint that has closed since `before`, and no others.
+spec fn Network.lists_closed(self, before: Network<Body>, slots: [Size]) -> Bool {
+  slots.size == before.open_total() - @open_total()
+    and (every slot in slots { slot < @endpoints.size })
+    and every slot: Size {
+      slots.has(slot) == (before.is_open(slot) and not @is_open(slot))
+    }
+}
