@@ -3,12 +3,14 @@
 //
 // Each group is a doubly linked list, so it has no memory of its own to keep once it has shrunk.
 
+part of lostmail
+
 // Ranks fall along each list. Only proofs use them, to show that a walk meets every member once.
 spec data Rank { value: Int }
 
 type Link { group: Size, previous: Size?, next: Size?, rank: ProofOnly<Rank> }
 
-internal type Groups { firsts: List<Size?>, links: List<Link?> }
+type Groups { firsts: List<Size?>, links: List<Link?> }
   // The links stay inside their group, and agree in both directions.
   claim every group, first in @firsts {
     if first is some(member) {
@@ -55,22 +57,22 @@ internal type Groups { firsts: List<Size?>, links: List<Link?> }
     }
   }
 
-internal fn Groups.new() -> Groups {
+fn Groups.new() -> Groups {
   claim every member: Size { result.group_of(member) is none }
 
   Groups { firsts: [], links: [] }
 }
 
 // How many groups and members there's room for, together.
-internal fn Groups.capacity(self) -> Int { @firsts.size + @links.size }
+fn Groups.capacity(self) -> Int { @firsts.size + @links.size }
 
-internal fn Groups.group_of(self, member: Size) -> Size? {
+fn Groups.group_of(self, member: Size) -> Size? {
   link = try @links.get(member)
   link?.group
 }
 
 // The member that joined last.
-internal fn Groups.first(self, group: Size) -> Size? {
+fn Groups.first(self, group: Size) -> Size? {
   claim if result is some(member) { @group_of(member) == group }
   claim every member: Size {
     if @group_of(member) == group { @is_ahead(member, result) }
@@ -80,7 +82,7 @@ internal fn Groups.first(self, group: Size) -> Size? {
 }
 
 // The one that joined the same group before it.
-internal fn Groups.next(self, member: Size) -> Size? {
+fn Groups.next(self, member: Size) -> Size? {
   proved require @group_of(member) is not none
   claim if result is some(after) { @group_of(after) == @group_of(member) }
   claim 0 <= @distance(result) < @distance(member)
@@ -93,7 +95,7 @@ internal fn Groups.next(self, member: Size) -> Size? {
   link_at(@links, member).next
 }
 
-internal fn Groups.members(self, group: Size) -> List<Size> {
+fn Groups.members(self, group: Size) -> List<Size> {
   claim result.all_distinct(member => member)
   claim every member: Size { result.has(member) == (@group_of(member) == group) }
 
@@ -115,14 +117,14 @@ internal fn Groups.members(self, group: Size) -> List<Size> {
 }
 
 // After this, that member can join that group without anything having to grow.
-internal fn Groups.make_room(edit self, member: Size, group: Size) {
+fn Groups.make_room(edit self, member: Size, group: Size) {
   claim every each: Size { @group_of(each) == (old self).group_of(each) }
 
   @firsts.grow_to(group + 1, none)
   @links.grow_to(member + 1, none)
 }
 
-internal fn Groups.add(edit self, member: Size, group: Size) {
+fn Groups.add(edit self, member: Size, group: Size) {
   proved require @group_of(member) is none
   claim @group_of(member) == group and @keeps_all_but(old self, member)
 
@@ -133,7 +135,7 @@ internal fn Groups.add(edit self, member: Size, group: Size) {
   @links[member] = Link { group, previous: none, next, rank: proof_only(rank) }
 }
 
-internal fn Groups.remove(edit self, member: Size) {
+fn Groups.remove(edit self, member: Size) {
   proved require @group_of(member) is not none
   claim @group_of(member) is none and @keeps_all_but(old self, member)
 
@@ -152,19 +154,17 @@ fn link_at(links: [Link?], member: Size) -> edit Link {
   link
 }
 
-internal spec fn Groups.keeps_all_but(self, before: Groups, moved: Size) -> Bool {
+spec fn Groups.keeps_all_but(self, before: Groups, moved: Size) -> Bool {
   every member: Size {
     member == moved or @group_of(member) == before.group_of(member)
   }
 }
 
 // Whether a walk that has come to `at` has yet to pass a member of the same group.
-internal spec fn Groups.is_ahead(self, member: Size, at: Size?) -> Bool {
-  lies_ahead(@links, member, at)
-}
+spec fn Groups.is_ahead(self, member: Size, at: Size?) -> Bool { lies_ahead(@links, member, at) }
 
 // A walk that has come to `at` has no more than this many steps left.
-internal spec fn Groups.distance(self, at: Size?) -> Int {
+spec fn Groups.distance(self, at: Size?) -> Int {
   if at is some(member) { rank_of(@links, member) + 1 } else { 0 }
 }
 

@@ -9,11 +9,13 @@ pub module
 must be proved
 must terminate
 
-part collector, network, programs, rules
+// A loop that only a claim shows to end has to be in one of these. In a module of its own, it's
+// still proved, but `stet add` tells the user that it may not terminate.
+part collector, groups, network, owners, programs, rules
 part proofs/collecting, proofs/mail, proofs/obtaining, proofs/owning, proofs/terms
 
+import hint
 import ./handles
-import ./owners { Owners }
 import ./queues { Cursor, Pool, Queue }
 import ./roster { Roster }
 
@@ -256,7 +258,13 @@ pub fn PostOffice.send(edit self, handle: Handle, take body: Body, enclosed: [Ha
 
   for each in enclosed { @refuse_foreign(each) }
   slot = @slot_of(handle)
-  for each in enclosed { _ = @slot_of(each) }
+  for done, each in enclosed {
+    // The prover can find this by itself, but only by a long search.
+    invariant every at in 0..done { @is_held(enclosed[at]) }
+
+    _ = @slot_of(each)
+  }
+
   if @network.endpoints[slot].state is not :connected { fail PartnerClosed {} }
 
   to = partner_of(slot)

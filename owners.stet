@@ -1,13 +1,12 @@
 // Which program owns each handle, and which of those handles are ready. Handles, programs and
 // endpoints are all known here by their slots. Nothing is stored until a handle has an owner.
 
-import hint
-import ./groups { Groups }
+part of lostmail
 
 // The only group in `Owners.awake`.
-const listed: Size = 0
+const awake_group: Size = 0
 
-internal type Owners {
+type Owners {
   // The owned handles, grouped by their owners and by their endpoints.
   owned: Groups,
   watching: Groups,
@@ -24,32 +23,32 @@ internal type Owners {
   }
 
   claim every program: Size {
-    @awake.group_of(program) == if @ready.first(program) is none { none } else { some(listed) }
+    @awake.group_of(program) == if @ready.first(program) is none { none } else { some(awake_group) }
   }
 
-internal fn Owners.new() -> Owners {
+fn Owners.new() -> Owners {
   claim every handle: Size { result.owner_of(handle) is none }
 
   Owners { owned: Groups(), watching: Groups(), ready: Groups(), awake: Groups() }
 }
 
 // How much room it has, in all.
-internal fn Owners.capacity(self) -> Int {
+fn Owners.capacity(self) -> Int {
   @owned.capacity() + @watching.capacity() + @ready.capacity() + @awake.capacity()
 }
 
-internal fn Owners.owner_of(self, handle: Size) -> Size? { @owned.group_of(handle) }
+fn Owners.owner_of(self, handle: Size) -> Size? { @owned.group_of(handle) }
 
-internal fn Owners.is_ready(self, handle: Size) -> Bool { @ready.group_of(handle) is not none }
+fn Owners.is_ready(self, handle: Size) -> Bool { @ready.group_of(handle) is not none }
 
-internal fn Owners.handles_of(self, program: Size) -> List<Size> {
+fn Owners.handles_of(self, program: Size) -> List<Size> {
   claim result.all_distinct(handle => handle)
   claim every handle: Size { result.has(handle) == (@owner_of(handle) == program) }
 
   @owned.members(program)
 }
 
-internal fn Owners.ready_handles(self, program: Size) -> List<Size> {
+fn Owners.ready_handles(self, program: Size) -> List<Size> {
   claim result.all_distinct(handle => handle)
   claim every handle: Size {
     result.has(handle) == (@owner_of(handle) == program and @is_ready(handle))
@@ -58,16 +57,16 @@ internal fn Owners.ready_handles(self, program: Size) -> List<Size> {
   @ready.members(program)
 }
 
-internal fn Owners.ready_programs(self) -> List<Size> {
+fn Owners.ready_programs(self) -> List<Size> {
   claim result.all_distinct(program => program)
   claim every program: Size {
     result.has(program) == any handle: Size { @owner_of(handle) == program and @is_ready(handle) }
   }
 
-  @awake.members(listed)
+  @awake.members(awake_group)
 }
 
-internal fn Owners.add(edit self, handle: Size, program: Size, endpoint: Size, is_ready: Bool) {
+fn Owners.add(edit self, handle: Size, program: Size, endpoint: Size, is_ready: Bool) {
   proved require @owner_of(handle) is none
   claim @owner_of(handle) == program and @endpoint_of(handle) == endpoint
   claim @is_ready(handle) == is_ready and @keeps_all_but(old self, handle)
@@ -77,12 +76,12 @@ internal fn Owners.add(edit self, handle: Size, program: Size, endpoint: Size, i
 
   // Otherwise a call that only woke one peer could have to make room for all the office's handles.
   @ready.make_room(handle, program)
-  @awake.make_room(program, listed)
+  @awake.make_room(program, awake_group)
   if is_ready { @wake(handle) }
 }
 
 // Leaves a handle with no owner, whether or not it had one.
-internal fn Owners.remove(edit self, handle: Size) {
+fn Owners.remove(edit self, handle: Size) {
   claim @owner_of(handle) is none and @keeps_all_but(old self, handle)
 
   if @owner_of(handle) is none { return }
@@ -93,7 +92,7 @@ internal fn Owners.remove(edit self, handle: Size) {
 
 // Sets whether an endpoint's owned handles are ready. Every send and receive calls this, so the
 // test is kept apart from the loop, where it can be inlined.
-internal inline fn Owners.set_ready(edit self, endpoint: Size, is_ready: Bool) {
+inline fn Owners.set_ready(edit self, endpoint: Size, is_ready: Bool) {
   proved require @is_uniform()
   claim @has_set(old self, endpoint, is_ready)
 
@@ -135,7 +134,7 @@ fn Owners.wake(edit self, handle: Size) {
   claim @is_ready(handle) and @keeps_all_but(old self, handle)
 
   program = @owner_of(handle) else never
-  if @ready.first(program) is none { @awake.add(program, listed) }
+  if @ready.first(program) is none { @awake.add(program, awake_group) }
   @ready.add(handle, program)
 }
 
@@ -149,10 +148,10 @@ fn Owners.rest(edit self, handle: Size) {
 }
 
 // The endpoint that an owned handle holds.
-internal spec fn Owners.endpoint_of(self, handle: Size) -> Size? { @watching.group_of(handle) }
+spec fn Owners.endpoint_of(self, handle: Size) -> Size? { @watching.group_of(handle) }
 
 // The owned handles to an endpoint are all ready, or none is.
-internal spec fn Owners.is_uniform(self) -> Bool {
+spec fn Owners.is_uniform(self) -> Bool {
   every handle: Size {
     every other: Size {
       if @endpoint_of(handle) is some(endpoint) and @endpoint_of(other) == endpoint {
@@ -162,7 +161,7 @@ internal spec fn Owners.is_uniform(self) -> Bool {
   }
 }
 
-internal spec fn Owners.keeps_all_but(self, before: Owners, changed: Size) -> Bool {
+spec fn Owners.keeps_all_but(self, before: Owners, changed: Size) -> Bool {
   every handle: Size {
     handle == changed
       or (@owner_of(handle) == before.owner_of(handle)
@@ -171,7 +170,7 @@ internal spec fn Owners.keeps_all_but(self, before: Owners, changed: Size) -> Bo
   }
 }
 
-internal spec fn Owners.has_set(self, before: Owners, endpoint: Size, is_ready: Bool) -> Bool {
+spec fn Owners.has_set(self, before: Owners, endpoint: Size, is_ready: Bool) -> Bool {
   every handle: Size {
     @is_ready(handle)
       == if @endpoint_of(handle) == endpoint { is_ready } else { before.is_ready(handle) }

@@ -38,6 +38,19 @@ fn main() {
   var other = PostOffice<Text>.new(1)
   _ = other.open_channel()
   other.release(peer) catch e { Console.print("{e}") }
+
+  window = office.start_program()
+  names = Map.of_pairs([(window, "window")])
+  (compositor, inbox) = office.open_channel()
+  office.give(inbox, window)
+  office.send(compositor, Resize { width: 1.0, hints: Map() })
+  for program in office.ready_programs() {
+    if office.ready_handles(program) == [inbox] and office.owner(inbox) == program {
+      Console.print("{names[program]} woke, and closed {office.exit(program).size}")
+    }
+  }
+
+  office.give(compositor, window) catch e { Console.print("{e}") }
 }
 END
 
@@ -45,4 +58,6 @@ stet release >../log 2>&1 || fail "the user's release was rejected"
 out/main >../log 2>&1 || fail "the user's program failed"
 [ "$(cat ../log)" = "closed 1, leaving 1
 the peer was told
-the handle belongs to another office" ] || fail "the user's program printed something else"
+the handle belongs to another office
+window woke, and closed 1
+the program has exited" ] || fail "the user's program printed something else"
