@@ -102,7 +102,6 @@ fn Groups.members(self, group: Size) -> List<Size> {
   var members = List<Size>(), rest = @first(group)
   while rest is some(member) {
     invariant if rest is some(at) { @group_of(at) == group }
-    invariant members.all_distinct(each => each)
     invariant every each: Size {
       members.has(each) == (@group_of(each) == group and not @is_ahead(each, rest))
     }

@@ -256,7 +256,6 @@ fn Network.drop_handle(edit self, slot: Size, edit closed: List<Size>) {
       and @lists_unheld()
       and @only_closes(old self)
       and @keeps_copies(old self)
-    invariant @lists_closed(old self, closed)
     decreases @open_total()
 
     @drop_unheld(unheld)

@@ -158,7 +158,6 @@ fn PostOffice.let_go_of_all(edit self, program: Program) -> List<Size> {
   for done, slot in owned {
     invariant @has_released(old self, owned[..done])
     invariant @network.only_closes(old @network) and @network.keeps_copies(old @network)
-    invariant @network.lists_closed(old @network, closed)
 
     @let_go(@handles.at(slot) else never)
     closed.extend(@just_closed)

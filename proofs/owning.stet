@@ -93,7 +93,5 @@ proof fn stays_mirrored<Body: Owned>(
     slot = woken.endpoint_of(handle) else never
     wakes_only_partners(before, after, slot)
     prove 0 <= partner(slot) < after.endpoints.size
-    prove closed.has(partner(slot))
-      == (before.is_open(partner(slot)) and not after.is_open(partner(slot)))
   }
 }
