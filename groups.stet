@@ -63,9 +63,6 @@ fn Groups.new() -> Groups {
   Groups { firsts: [], links: [] }
 }
 
-// How many groups and members there's room for, together.
-fn Groups.capacity(self) -> Int { @firsts.size + @links.size }
-
 fn Groups.group_of(self, member: Size) -> Size? {
   link = try @links.get(member)
   link?.group

@@ -10,7 +10,7 @@ test "a member can leave from the front, the middle or the back" {
 test "asking about a member or a group takes no room" {
   groups = Groups()
   expect groups.group_of(1000) is none and groups.members(1000).is_empty()
-  expect groups.capacity() == 0
+  expect groups.firsts.is_empty() and groups.links.is_empty()
 }
 
 // There are few of each, so that the moves often meet.

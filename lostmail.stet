@@ -14,7 +14,6 @@ must terminate
 part collector, groups, network, owners, programs, rules
 part proofs/collecting, proofs/mail, proofs/obtaining, proofs/owning, proofs/terms
 
-import hint
 import ./handles
 import ./queues { Cursor, Pool, Queue }
 import ./roster { Roster }

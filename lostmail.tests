@@ -276,6 +276,11 @@ test "memory is reused, whether a message is read, dropped by a release or colle
   }
 }
 
+// How many groups and members there's room for, in all.
+fn Owners.capacity(self) -> Int {
+  [@owned, @watching, @ready, @awake].sum(groups => groups.firsts.size + groups.links.size)
+}
+
 test "an exited program's memory is reused" {
   var office = PostOffice<Text>.new(), room = List<Int>()
   for _ in 0..20 {

@@ -32,11 +32,6 @@ fn Owners.new() -> Owners {
   Owners { owned: Groups(), watching: Groups(), ready: Groups(), awake: Groups() }
 }
 
-// How much room it has, in all.
-fn Owners.capacity(self) -> Int {
-  @owned.capacity() + @watching.capacity() + @ready.capacity() + @awake.capacity()
-}
-
 fn Owners.owner_of(self, handle: Size) -> Size? { @owned.group_of(handle) }
 
 fn Owners.is_ready(self, handle: Size) -> Bool { @ready.group_of(handle) is not none }
@@ -109,7 +104,6 @@ fn Owners.switch_to(edit self, endpoint: Size, is_ready: Bool) {
 
   claim @has_set(old self, endpoint, is_ready)
 
-  hint.no_inline()
   var next = @watching.first(endpoint)
   while next is some(handle) {
     invariant if next is some(at) { @endpoint_of(at) == endpoint }
