@@ -30,19 +30,16 @@ None.
 - Handles that belong to different numbers are never equal, and nor are programs.
 - No two programs that an office started are equal, even after one exits.
 - Giving a handle changes no count of holders, and giving it to its owner does nothing.
+- A handle with no owner counts as held by a program in rule 1.
+- A program's ready handles to the same endpoint are listed in no particular order.
 - A copy in transit has no owner, so the sender's exit doesn't take it back.
-- A program of another number is refused as foreign, whether or not it has exited.
 - The notice comes after the messages that the partner sent before it closed. If the peer is in
   transit, the notice waits for whoever receives the peer.
 - A send to a stranded endpoint succeeds until that endpoint is collected, and the message is then
   dropped with the rest of its queue.
-- A handle inside a body counts as held, and not as in transit. It keeps its owner.
+- A handle inside a body counts as held, and not as in transit.
 - A refused send drops its body, whatever the reason for the refusal.
 - A send encloses a copy, and the sender keeps its own hold.
 - The holders of one peer share its one notice, which goes to whichever reads it first.
 - Collection runs when the caller asks for it, and at no other time.
 - A collection may search the same survivors again, whenever a new suspect leads to them.
-- Listing takes time only for what it lists and sorts, and an exit only for what it releases and
-  drops. When an endpoint becomes ready or stops being ready, a call may also spend time on each of
-  that endpoint's owned handles.
-- An exited program's memory is reused.

@@ -1,7 +1,8 @@
 # lostmail
 
 Simulated message channels whose endpoints can travel inside messages, with a collector for the
-endpoints that get stranded in one another's unread queues.
+endpoints that get stranded in one another's unread queues. Programs can own the handles, wake for
+mail and exit.
 
 An endpoint closes as soon as its last holder is gone. But one that's queued on itself, or in a loop
 of queues, always has a holder, though nobody can ever read it. `collect` finds and closes those. An
@@ -26,7 +27,9 @@ fn main() {
 }
 ```
 
-A `Handle` is one program's hold on an endpoint. When a program exits, release its handles.
+A `Handle` is one hold on an endpoint. Release it when you're done with it, or give it to a
+[program](#programs), whose exit releases it. A handle keeps its endpoint open whether or not it has
+an owner.
 
 | Call | What it does |
 |-|-|
@@ -46,12 +49,60 @@ send encloses, and come before `PartnerClosed`. A send that fails drops its body
 afford to lose one, first ask for the `status` of each handle.
 
 **Don't put a handle in a body.** Only `enclosed` puts an endpoint in transit. One in a body still
-counts as held by a program, so if that message is never read, the endpoint never closes.
+counts as held, and keeps its owner. So if it has none and that message is never read, the endpoint
+never closes. If it has one, that program's exit releases it, even after the message has been read.
 
-demo/main.stet is a program that simulates a small desktop in which two windows strand each other.
+## Programs
+A program owns handles. You can ask which programs have mail, and an exit releases all that one
+owns, so that its peers are told.
+
+```stet
+import local/lostmail { PostOffice }
+
+fn main() {
+  var office = PostOffice<Text>.new()
+  window = office.start_program()
+  (compositor, inbox) = office.open_channel()
+  office.give(inbox, window)
+  office.send(compositor, "redraw")
+
+  for program in office.ready_programs() {
+    for handle in office.ready_handles(program) {
+      if office.receive(handle) is :message(body, _) { Console.print(body) }  // redraw
+    }
+  }
+
+  Console.print("closed {office.exit(window).size}")  // closed 1
+  if office.receive(compositor) is :partner_closed { Console.print("the compositor was told") }
+}
+```
+
+| Call | What it does |
+|-|-|
+| `start_program()` | Returns a new `Program`, which owns nothing. Programs can be compared and used as keys. |
+| `give(handle, program)` | Makes the program the handle's owner, in place of any earlier one. It stays the same handle. |
+| `owner(handle)` | Returns the program that owns the handle, or none. |
+| `exit(program)` | Releases every handle that it owns. Returns the ids of the endpoints that closed, in no particular order. It doesn't collect, so a loop that it strands stays open until `collect`. |
+| `ready_handles(program)` | Returns its handles that would receive a message or the notice, by rising endpoint id. |
+| `ready_programs()` | Returns the programs that own a ready handle, in the order that they were started. |
+
+A new channel's handles have no owner. One that comes from `duplicate` or `receive` gets the owner,
+if any, of the handle that the call was made with.
+
+A call fails with `ForeignProgram` if it's given a program from an office with another number, and
+otherwise with `ExitedProgram` if it's given one that has exited. Where several reasons apply, the
+order is `ForeignHandle`, `ForeignProgram`, `ReleasedHandle` and `ExitedProgram`.
+
+**A list says what was ready when you asked.** By the time that you reach an entry, another handle
+to the same endpoint may have taken the mail, so expect `:empty`. If serving one program can make
+another exit, or can release or give away a handle, the rest of the list may still name those.
+
+demo/main.stet simulates a small desktop, with a loop that serves whichever programs are ready. Two
+of its windows strand each other.
 
 ## Running several offices
-Give each office its own number. Every handle belongs to the number of the office that issued it.
+Give each office its own number. Every handle and program belongs to the number of the office that
+issued it.
 
 ```stet
 import local/lostmail { PostOffice }
@@ -66,10 +117,10 @@ fn main() {
 }
 ```
 
-**Offices with the same number can't be told apart.** One is likely to take the other's handle for
-its own, and so to read or close the wrong endpoint. That goes for any two that were made without a
-number, since both have 0. It also goes for a copy of an office, which keeps its number, so only use
-a handle in both if it was issued before the copy was made.
+**Offices with the same number can't be told apart.** One is likely to take the other's handle or
+program for its own, and so to read or close the wrong endpoint. That goes for any two that were
+made without a number, since both have 0. It also goes for a copy of an office, which keeps its
+number, so only use a handle or a program in both if it was issued before the copy was made.
 
 Endpoint ids count from 0 in each office, so an id doesn't say which office it's from.
 
@@ -85,62 +136,80 @@ each time that a new suspect leads to it. So if you nest endpoints deeply, colle
 releases and not after each: a chain of 40,000 that's collected each time it's wrapped in one more
 takes 19 s in all.
 
-The other calls take amortized constant time for each message and endpoint that they move or drop.
-Memory is reused, but never shrinks.
+A list takes time only for what it lists and sorts. The other calls take amortized constant time for
+each message, handle and endpoint that they move or drop. When an endpoint becomes ready or stops
+being ready, the call also visits each of its owned handles. Memory is reused, but never shrinks.
 
-test/scale.stet printed these times on one core of a development machine, and peaked at 300 MB:
+test/scale.stet printed these times on one core of a development machine, and peaked at 460 MB:
 
 | Job | Time |
 |-|-|
-| Build, keep, strand and collect a loop of 10, with or without a million other endpoints open | 0.7 µs |
-| Collect a loop of a million endpoints | 25 ms |
-| Send and receive a message | 12 ns |
+| Build, keep, strand and collect a loop of 10, with or without a million other endpoints open | 0.8 µs |
+| Collect a loop of a million endpoints | 75 ms |
+| Send and receive a message | 14 ns |
 | Send, receive and release an endpoint | 34 ns |
+| Start a program, wake it, list it and let it exit, with or without half a million others | 0.2 µs |
+| An exit that closes a million endpoints, and wakes their peers | 70 ms |
+| List a million ready handles | 40 ms |
 
 ## What's proved and what's tested
-**Proved,** for any sequence of calls. The claims are in lostmail.stet, and rules.stet defines their
-terms.
-- After `collect`, an endpoint is open exactly if a program held it or could have obtained it by
+**Proved,** for any sequence of calls. The claims are in lostmail.stet and programs.stet, and
+rules.stet defines their terms.
+- After `collect`, an endpoint is open exactly if a handle held it or could have obtained it by
   receiving, in any number of steps. The ids that it returns are those of the endpoints it closed.
-- `release` never closes an endpoint that could be obtained from another handle, and no other call
-  closes any. An endpoint with no holders is closed by the time that the call returns.
+- `release` and `exit` never close an endpoint that could be obtained from a handle that they don't
+  release, and no other call closes any. An endpoint with no holders is closed by the time that the
+  call returns.
+- An exit releases exactly the handles that the program owns. It returns the id of each endpoint
+  that it closed, once.
+- `ready_handles` has exactly the program's handles with which `receive` would give a message or the
+  notice, and `ready_programs` has exactly the programs that own one. Both are in the order given
+  above, with no repeats.
+- A new handle gets the owner that's described above, and keeps it until it's given away or
+  released. `give` changes nothing but that one handle's owner, and `owner` is right.
+- A new program owns nothing, and equals no earlier one. It runs until it exits, and then it owns
+  nothing and never runs again.
 - Messages arrive once each, in the order sent, with their bodies and endpoints. An endpoint that
   stays open loses none, and a closed one keeps none.
 - `receive` gives the notice exactly when the partner has closed, the queue is empty, and that
   endpoint hasn't had it yet.
 - A collection only starts a search on the queue of an endpoint whose holders are all in transit,
-  and `examined` is never more than the number of those. That it looks at the others in no other way
-  is only tested.
+  and `examined` is never more than the number of those. That it looks at the others in no other way,
+  except to tell and wake a closed endpoint's peer, is only tested.
 - A handle holds the same endpoint until it's released, and never works again afterward. No handle
   exists but those that the calls return.
 - An endpoint's holders are its handles plus its copies in unread messages. `status` and
   `open_count` are right. Ids count up from 0, so a new endpoint gets one that no other has had.
-- A call is refused exactly when one of its handles isn't held, or when it's a send and the partner
-  has closed. A refused call changes nothing in the office.
+- A call is refused exactly when one of its handles isn't held, its program isn't running here, or
+  it's a send and the partner has closed. The reasons come in the order given above. A refused call
+  changes nothing in the office.
 - An office keeps the number that it was made with. A call fails with `ForeignHandle` exactly when
   one of its handles has another number, whatever else is wrong with the call. So a handle, held or
   released, is refused by every office with another number, and is never foreign to its own.
-- Room for endpoints, handles and messages is only added when none is free. A closed endpoint's
-  slot is free once its partner has closed too.
-- Every call ends, and none panics, unless 2^63 endpoints have been opened or 2^63 handles released.
+- Room for endpoints, handles, messages and programs is only added when none is free. A closed
+  endpoint's slot is free once its partner has closed too, and a program's once it has exited.
+- Every call ends, and none panics, unless 2^63 endpoints have been opened, 2^63 handles released or
+  2^63 programs started.
 
 **Where the proofs stop:**
 - They're checked with Int and Text as the body. They leave out running out of memory, and any
   cleanup that a body runs when it's dropped.
-- A handle from another office with the same number can't corrupt this one, but it may be taken for
-  one of its own.
-- `stet add` says that the package has 38 unproved guards, since it doesn't use the claims. Those
+- A handle or a program from another office with the same number can't corrupt this one, but it may
+  be taken for one of its own.
+- `stet add` says that the package has 57 unproved guards, since it doesn't use the claims. Those
   tests are still made at run time, but only the one on 2^63 can fail. lostmail.stet says why it has
   no `must only panic explicitly`.
 
 **Only tested:**
 - How long calls take. That includes a collection spending no time on endpoints that no suspect
   leads to. One test booby-traps 10,000 others, and another times collections among a million.
+  Others time lists, exits and wake-ups among half a million programs or handles.
+- That the record of who owns what reuses its memory, and takes none if no handle has an owner.
 - That `examined` is the real number of queues searched.
-- That `release` leaves a stranded loop open until it's collected.
+- That `release` and `exit` leave a stranded loop open until it's collected.
 - That the body of a dropped or refused message is freed at once, and has its cleanup run.
 - That another project can add the package and release with a body type of its own.
 
 The tests also compare every call with a plain model, which finds the survivors by reading all the
 mail, on generated calls and on every way to queue three endpoints on one another. One runs two
-offices side by side, and gives each the other's handles.
+offices side by side, and gives each the other's handles and programs.
