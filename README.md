@@ -174,8 +174,8 @@ rules.stet defines their terms.
 - `receive` gives the notice exactly when the partner has closed, the queue is empty, and that
   endpoint hasn't had it yet.
 - A collection only starts a search on the queue of an endpoint whose holders are all in transit,
-  and `examined` is never more than the number of those. That it looks at the others in no other way,
-  except to tell and wake a closed endpoint's peer, is only tested.
+  and `examined` is never more than the number of those. That it looks at the others in no other
+  way, except to tell and wake a closed endpoint's peer, is only tested.
 - A handle holds the same endpoint until it's released, and never works again afterward. No handle
   exists but those that the calls return.
 - An endpoint's holders are its handles plus its copies in unread messages. `status` and
