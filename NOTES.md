@@ -1,17 +1,24 @@
 # Notes
 
 ## Open questions about the spec
-None.
+- **May an update take away an endpoint that was handed over in the stale one?** The ticket has every
+  stale update replaced, and doesn't mention its endpoints. But if it has the only copy of one,
+  dropping it would close an endpoint that the reader could have obtained, and lose that endpoint's
+  mail, against rule 1. So a stale update stays if it encloses an endpoint that no handle holds, and
+  a run of such updates piles up. It stays even if there's another way to that endpoint, or nobody
+  can read the queue, since finding that out takes a search, whose time grows with the queues. The
+  alternative is to except updates from rule 1, and drop the copies as a closing endpoint does.
 
 ## Rules that must always hold
 1. An endpoint that any program holds, or could obtain by receiving, however many steps that takes,
-   is never closed, and loses none of its unread messages.
+   is never closed, and loses none of its unread messages, apart from an update that's replaced.
 2. After a collection, every other endpoint is closed. Being able to send to a queue keeps nothing
    in it alive.
 3. Each surviving peer gets exactly one notice when its partner closes, and none before.
 4. Collection examines only endpoints in transit, however many others are open. Waking a peer
    doesn't count as examining it.
-5. Messages arrive once each, in the order sent, with the endpoints that were put in them.
+5. An ordinary message is never replaced. Whatever arrives does so once, in the order sent, with the
+   endpoints that were put in it.
 6. A handle works until it's released, and never again. A refused call changes nothing in the
    office.
 7. An endpoint's holders are its handles plus its copies in unread messages, and it closes as soon
@@ -25,6 +32,8 @@ None.
 12. No wake-up is lost and none is false: a running program's list has exactly its ready handles,
     and the program is listed exactly when it has one.
 13. An exited program owns nothing, and never runs again.
+14. An update is only ever replaced by a later one in the same queue, so a reader always gets the
+    latest.
 
 ## Other rules
 - Handles that belong to different numbers are never equal, and nor are programs.
@@ -43,3 +52,6 @@ None.
 - The holders of one peer share its one notice, which goes to whichever reads it first.
 - Collection runs when the caller asks for it, and at no other time.
 - A collection may search the same survivors again, whenever a new suspect leads to them.
+- An update replaces the newest unread message in its queue if that's an update too, and a handle
+  holds each endpoint in it. The stale one's body and copies are dropped at once.
+- An update replaces one message at most. A stale one that was passed over is never replaced later.
