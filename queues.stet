@@ -16,8 +16,9 @@ internal type Cursor {
   pub readonly passed: ProofOnly<Int>,
 }
 
-// A node with no item is vacant, and its `next` is then the next vacant node.
-type Node<T: Owned> { item: T?, next: Size? }
+// A node with no item is vacant, and its `next` is then the next vacant node. `previous` means
+// nothing in a vacant node, or in a queue's first.
+type Node<T: Owned> { item: T?, next: Size?, previous: Size }
 
 internal type Pool<T: Owned> {
   nodes: List<Node<T>>,
@@ -77,11 +78,11 @@ internal fn Pool.push(edit self, edit queue: Queue, _number: Size, take item: T)
   @items = proof_only(@items.with_item_at(_number, @items[_number] + [item]))
   at = @first_vacant else @nodes.size
   if at == @nodes.size {
-    @nodes.push(Node { item, next: none })
+    @nodes.push(Node { item, next: none, previous: queue.last })
   } else {
     @first_vacant = @nodes[at].next
     @vacant = proof_only(@vacant[..@vacant.size - 1])
-    @nodes[at] = Node { item, next: none }
+    @nodes[at] = Node { item, next: none, previous: queue.last }
   }
 
   if queue.is_empty() { queue.first = at } else { @nodes[queue.last].next = at }
@@ -112,11 +113,57 @@ internal fn Pool.pop(edit self, edit queue: Queue, _number: Size) -> T? {
   node.item.take()
 }
 
+// Removes the newest item.
+internal fn Pool.pop_last(edit self, edit queue: Queue, _number: Size) -> T {
+  proved require @has_queue(_number, queue) and @items[_number].size > 0
+
+  spec left = old @items[_number].size - 1
+
+  claim identical(result, old @items[_number][left])
+  claim identical(@items, (old @items).with_item_at(_number, old @items[_number][..left]))
+  claim @has_queue(_number, queue) and @keeps_other_queues(old self, _number)
+
+  at = queue.last
+  queue.last = @nodes[at].previous
+  if queue.first == at { queue.first = none } else { @nodes[queue.last].next = none }
+  @nodes[at].next = @first_vacant
+  @first_vacant = at
+  @items = proof_only(@items.with_item_at(_number, @items[_number][..left]))
+  @chains = proof_only(@chains.with_item_at(_number, @chains[_number][..left]))
+  @vacant = proof_only(@vacant + [at])
+  @nodes[at].item.take() else never
+}
+
+internal fn Pool.last(self, queue: Queue, _number: Size) -> read T? {
+  proved require @has_queue(_number, queue)
+  claim identical(result, @items[_number].last())
+
+  if queue.is_empty() { return none }
+  @nodes[queue.last].item
+}
+
 internal fn Pool.cursor(self, queue: Queue, _number: Size) -> Cursor {
   proved require @has_queue(_number, queue)
   claim @has_cursor(result) and result.number == _number and result.passed == 0
 
   Cursor { at: queue.first, number: proof_only(_number), passed: proof_only(0) }
+}
+
+// Returns a cursor that has just the newest `count` items ahead of it. It's found from the back, so
+// the older ones cost nothing.
+internal fn Pool.tail_cursor(self, queue: Queue, _number: Size, count: Size) -> Cursor {
+  proved require @has_queue(_number, queue) and count <= @items[_number].size
+  claim @has_cursor(result) and result.number == _number
+  claim result.passed == @items[_number].size - count
+
+  var at: Size? = none
+  for done in 0..count {
+    invariant at == @chains[_number].get(@items[_number].size - done)
+
+    at = if at is some(later) { @nodes[later].previous } else { queue.last }
+  }
+
+  Cursor { at, number: proof_only(_number), passed: proof_only(@items[_number].size - count) }
 }
 
 // Returns the item at a cursor, and moves the cursor on.
@@ -155,6 +202,7 @@ spec fn holds<T: Owned>(nodes: [Node<T>], chain: [Size], items: [T]) -> Bool {
   chain.size == items.size and every i, at in chain {
     at < nodes.size
       and nodes[at].next == chain.get(i + 1)
+      and (i == 0 or nodes[at].previous == chain[i - 1])
       and nodes[at].item is some(item)
       and identical(item, items[i])
   }
