@@ -255,6 +255,13 @@ pub fn PostOffice.send(edit self, handle: Handle, take body: Body, enclosed: [Ha
       and @keeps_mail_but(old self, partner(from))
   }
 
+  to = @destination(handle, enclosed)
+  @network.post_message(to, Letter { body, enclosure_count: enclosed.size }, enclosed, @handles)
+  @owners.set_ready(to, true)
+}
+
+// Returns the endpoint that a message would be queued on, or fails if it has to be refused.
+fn PostOffice.destination(self, handle: Handle, enclosed: [Handle]) -> Size {
   for each in enclosed { @refuse_foreign(each) }
   slot = @slot_of(handle)
   for done, each in enclosed {
@@ -265,31 +272,32 @@ pub fn PostOffice.send(edit self, handle: Handle, take body: Body, enclosed: [Ha
   }
 
   if @network.endpoints[slot].state is not :connected { fail PartnerClosed {} }
+  partner_of(slot)
+}
 
-  to = partner_of(slot)
-  @network.post(to, Letter { body, enclosure_count: enclosed.size })
-  @owners.set_ready(to, true)
-  spec before = @network
+// Queues a letter, and a copy of the endpoint that each of those handles holds.
+fn Network.post_message(
+  edit self,
+  to: Size,
+  take letter: Letter<Body>,
+  enclosed: [Handle],
+  table: handles.Table,
+) {
+  @post(to, letter)
+  spec before = self
   spec var sent = List<Size>()
   for done, each in enclosed {
-    invariant @network.is_settled()
-      and @network.keeps_states(before)
-      and @network.keeps_handles(before)
-    invariant @network.enclosures.items
+    invariant @is_settled() and @keeps_states(before) and @keeps_handles(before)
+    invariant @enclosures.items
       == before.enclosures.items.with_item_at(to, before.enclosures.items[to] + sent)
-    invariant sent.size == done and every at in 0..done { @handles.get(enclosed[at]) == sent[at] }
+    invariant sent.size == done and every at in 0..done { table.get(enclosed[at]) == sent[at] }
 
-    endpoint = @handles.get(each) else never
-    @network.enclose(to, endpoint)
+    endpoint = table.get(each) else never
+    @enclose(to, endpoint)
     spec sent = sent + [endpoint]
   }
 
-  proof appends_message(
-    old @network.letters.items[to],
-    old @network.enclosures.items[to],
-    Letter { body: old body, enclosure_count: enclosed.size },
-    sent,
-  )
+  proof appends_message(old @letters.items[to], old @enclosures.items[to], old letter, sent)
 }
 
 // Takes the oldest unread message, and never waits. If the partner has closed, its last message is
