@@ -111,8 +111,8 @@ pub type PostOffice<Body: Owned> {
     }
   }
 
-  // Only a send or a receive changes an open endpoint's messages, and a closed one has none.
-  claim every pub method except [send, receive] {
+  // Only sending or receiving changes an open endpoint's messages, and a closed one has none.
+  claim every pub method except [send, send_update, receive] {
     every slot: Size {
       if @is_open(slot) {
         identical(@mail(slot), (old self).mail(slot))
@@ -256,8 +256,26 @@ pub fn PostOffice.send(edit self, handle: Handle, take body: Body, enclosed: [Ha
   }
 
   to = @destination(handle, enclosed)
-  @network.post_message(to, Letter { body, enclosure_count: enclosed.size }, enclosed, @handles)
+  letter = Letter { body, enclosure_count: enclosed.size, is_update: false }
+  @network.post_message(to, letter, enclosed, @handles)
   @owners.set_ready(to, true)
+}
+
+// Sends as `send` does, but if the newest unread message in the partner's queue is an update too,
+// this one replaces it, and the stale one is dropped. Returns whether it replaced one. A stale
+// update stays if it encloses an endpoint.
+pub fn PostOffice.send_update(
+  edit self,
+  handle: Handle,
+  take body: Body,
+  enclosed: [Handle] = [],
+) -> ignorable Bool fails ForeignHandle | PartnerClosed | ReleasedHandle {
+  to = @destination(handle, enclosed)
+  has_replaced = @network.withdraw_update(to)
+  letter = Letter { body, enclosure_count: enclosed.size, is_update: true }
+  @network.post_message(to, letter, enclosed, @handles)
+  @owners.set_ready(to, true)
+  has_replaced
 }
 
 // Returns the endpoint that a message would be queued on, or fails if it has to be refused.

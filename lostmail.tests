@@ -258,6 +258,26 @@ test "a refused send drops its own body, and no other" with Shredder = FakeShred
   expect office.receive(widow) is :message(body, []) and body.subject == 0
 }
 
+test "a replaced or refused update's body is dropped at once" with Shredder = FakeShredder {} {
+  var office = PostOffice<Tracked>.new()
+  (sender, inbox) = office.open_channel()
+  office.send_update(sender, Tracked { subject: 0 })
+  expect Shredder.subjects.is_empty()
+  office.send_update(sender, Tracked { subject: 1 })
+  expect Shredder.subjects == [0]
+  office.release(sender)
+  expect office.send_update(sender, Tracked { subject: 2 }) fails ReleasedHandle {}
+  expect Shredder.subjects == [0, 2]
+  expect office.receive(inbox) is :message(body, []) and body.subject == 1
+}
+
+test "a run of updates takes the room of one" {
+  var office = PostOffice<Int>.new()
+  (sender, _) = office.open_channel()
+  for number in 0..20 { office.send_update(sender, number) }
+  expect office.network.letters.capacity() == 1
+}
+
 test "memory is reused, whether a message is read, dropped by a release or collected" {
   var office = PostOffice<Text>.new()
   for _ in 0..20 {

@@ -20,7 +20,7 @@ type Endpoint {
   suspect_position: Size? = none,
 }
 
-type Letter<Body: Owned> { body: Body, enclosure_count: Size }
+type Letter<Body: Owned> { body: Body, enclosure_count: Size, is_update: Bool }
 
 // This is apart from PostOffice so that a call can be made in several steps, while PostOffice's
 // claims only have to hold between calls.
@@ -178,6 +178,15 @@ fn Network.enclose(edit self, to: Size, sent: Size) {
   @endpoints[sent].holders += 1
   @endpoints[sent].in_transit += 1
   @enclosures.push(edit @endpoints[to].enclosures, to, sent)
+}
+
+// Drops the newest letter in a queue if it's an update with no endpoints, and returns whether it
+// did.
+fn Network.withdraw_update(edit self, slot: Size) -> Bool {
+  newest = @letters.last(@endpoints[slot].letters, slot) else return false
+  if not newest.is_update or newest.enclosure_count > 0 { return false }
+  _ = @letters.pop_last(edit @endpoints[slot].letters, slot)
+  true
 }
 
 fn Network.take_letter(edit self, slot: Size) -> Letter<Body>? {

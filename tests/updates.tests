@@ -1,0 +1,113 @@
+// Updates, which replace a stale one at the back of the queue.
+
+import lostmail { ForeignHandle, Handle, PartnerClosed, PostOffice, ReleasedHandle, Status }
+
+// An office with two channels, whose endpoints have the ids 0 to 3.
+data Channels { office: PostOffice<Text>, a1: Handle, a2: Handle, b1: Handle, b2: Handle }
+
+fn Channels.new(number: Int = 0) -> Channels {
+  var office = PostOffice<Text>.new(number)
+  (a1, a2) = office.open_channel()
+  (b1, b2) = office.open_channel()
+  Channels { office, a1, a2, b1, b2 }
+}
+
+// Returns the bodies of all the messages that are waiting, none of which may have an endpoint.
+fn read_all(edit office: PostOffice<Text>, handle: Handle) -> List<Text> {
+  var bodies = List<Text>()
+  loop {
+    match office.receive(handle) {
+      :message(body, []) => bodies.push(body)
+      :empty => return bodies
+      else => panic("expected a message with no endpoints")
+    }
+  }
+}
+
+// Receives a message that has that body, and exactly one endpoint.
+fn unwrap(edit office: PostOffice<Text>, handle: Handle, expected: Str) -> Handle {
+  :message(body, [enclosed]) =
+    office.receive(handle) else panic("expected a message with one endpoint")
+  expect body == expected
+  enclosed
+}
+
+test "an update replaces the one before it, unless that has been read" {
+  var Channels { office, a1, a2, .. } = Channels()
+  expect not office.send_update(a1, "1")
+  expect office.send_update(a1, "2")
+  expect office.send_update(a1, "3")
+  expect read_all(edit office, a2) == ["3"]
+  expect not office.send_update(a1, "4")
+  expect read_all(edit office, a2) == ["4"]
+}
+
+test "an update with an ordinary message behind it stays" {
+  var Channels { office, a1, a2, .. } = Channels()
+  expect not office.send_update(a1, "1")
+  office.send(a1, "click")
+  expect not office.send_update(a1, "2")
+  expect office.send_update(a1, "3")
+  office.send(a1, "key")
+  expect read_all(edit office, a2) == ["1", "click", "3", "key"]
+}
+
+test "an update replaces one in its own queue, whichever handle sent that" {
+  var Channels { office, a1, a2, b1, b2 } = Channels()
+  a3 = office.duplicate(a1)
+  expect not office.send_update(a1, "1")
+  expect not office.send_update(a2, "back")
+  expect not office.send_update(b1, "other")
+  expect office.send_update(a3, "2")
+  expect read_all(edit office, a2) == ["2"]
+  expect read_all(edit office, a1) == ["back"]
+  expect read_all(edit office, b2) == ["other"]
+}
+
+test "an update wakes its reader, and brings its endpoints" {
+  var Channels { office, a1, a2, b2, .. } = Channels()
+  p = office.start_program()
+  office.give(a2, p)
+  office.send_update(a1, "1")
+  expect office.send_update(a1, "2", [b2])
+  office.release(b2)
+  expect office.ready_programs() == [p] and office.ready_handles(p) == [a2]
+  b3 = unwrap(edit office, a2, "2")
+  expect office.owner(b3) == p and Int(office.status(b3).id) == 3
+  expect office.status(b3) is Status { holders: 1, in_transit: 0, .. }
+  expect office.ready_programs().is_empty()
+}
+
+test "a refused update replaces nothing" {
+  var Channels { office, a1, a2, b1, .. } = Channels()
+  office.send_update(a1, "1")
+  office.release(b1)
+  expect office.send_update(a1, "2", [b1]) fails ReleasedHandle {}
+  office.release(a1)
+  expect office.send_update(a2, "3") fails PartnerClosed {}
+  expect office.receive(a2) == :message("1", [])
+  expect office.receive(a2) == :partner_closed
+  expect office.receive(a2) == :empty
+}
+
+test "an update is refused for a send's reasons, in the same order" {
+  var Channels { office, a1, a2, .. } = Channels()
+  foreign = Channels(1).a1
+  office.release(a2)
+  expect office.send_update(a1, "all three", [a2, foreign]) fails ForeignHandle {}
+  expect office.send_update(a2, "two", [foreign]) fails ForeignHandle {}
+  expect office.send_update(foreign, "two", [a2]) fails ForeignHandle {}
+  expect office.send_update(a1, "two", [a2]) fails ReleasedHandle {}
+  expect office.send_update(a1, "one") fails PartnerClosed {}
+}
+
+test "an update is replaced while the endpoint that it waits on is in transit" {
+  var Channels { office, a1, a2, b1, b2 } = Channels()
+  office.send(b1, "yours", [a2])
+  office.release(a2)
+  expect not office.send_update(a1, "1")
+  expect office.send_update(a1, "2")
+  expect office.collect().closed.is_empty()
+  a3 = unwrap(edit office, b2, "yours")
+  expect read_all(edit office, a3) == ["2"]
+}
