@@ -263,7 +263,7 @@ pub fn PostOffice.send(edit self, handle: Handle, take body: Body, enclosed: [Ha
 
 // Sends as `send` does, but if the newest unread message in the partner's queue is an update too,
 // this one replaces it, and the stale one is dropped. Returns whether it replaced one. A stale
-// update stays if it encloses an endpoint.
+// update stays if it encloses an endpoint that no handle holds, so that the endpoint isn't lost.
 pub fn PostOffice.send_update(
   edit self,
   handle: Handle,

@@ -273,9 +273,9 @@ test "a replaced or refused update's body is dropped at once" with Shredder = Fa
 
 test "a run of updates takes the room of one" {
   var office = PostOffice<Int>.new()
-  (sender, _) = office.open_channel()
-  for number in 0..20 { office.send_update(sender, number) }
-  expect office.network.letters.capacity() == 1
+  (sender, inbox) = office.open_channel()
+  for number in 0..20 { office.send_update(sender, number, [sender, inbox]) }
+  expect office.network.letters.capacity() == 1 and office.network.enclosures.capacity() == 2
 }
 
 test "memory is reused, whether a message is read, dropped by a release or collected" {

@@ -180,13 +180,34 @@ fn Network.enclose(edit self, to: Size, sent: Size) {
   @enclosures.push(edit @endpoints[to].enclosures, to, sent)
 }
 
-// Drops the newest letter in a queue if it's an update with no endpoints, and returns whether it
-// did.
+// Drops the newest letter in a queue if it's an update that can be replaced, and returns whether it
+// did. One that encloses an endpoint with no handle has to stay, since reading it may be the only
+// way to obtain that endpoint. Having other copies isn't enough, as they may all be stranded.
 fn Network.withdraw_update(edit self, slot: Size) -> Bool {
   newest = @letters.last(@endpoints[slot].letters, slot) else return false
-  if not newest.is_update or newest.enclosure_count > 0 { return false }
+  count = newest.enclosure_count
+  if not newest.is_update or not @newest_copies_have_handles(slot, count) { return false }
+
   _ = @letters.pop_last(edit @endpoints[slot].letters, slot)
+  for _ in 0..count { @withdraw_enclosure(slot) }
   true
+}
+
+// Whether each of the last `count` copies in a queue is of an endpoint that has a handle.
+fn Network.newest_copies_have_handles(self, slot: Size, count: Size) -> Bool {
+  var rest = @enclosures.tail_cursor(@endpoints[slot].enclosures, slot, count)
+  while @enclosures.next(edit rest) is some(enclosed) {
+    if @endpoints[enclosed].is_candidate() { return false }
+  }
+
+  true
+}
+
+// Drops the newest copy in a queue. Its endpoint has a handle, so this closes and strands nothing.
+fn Network.withdraw_enclosure(edit self, slot: Size) {
+  enclosed = @enclosures.pop_last(edit @endpoints[slot].enclosures, slot)
+  @endpoints[enclosed].in_transit -= 1
+  @endpoints[enclosed].holders -= 1
 }
 
 fn Network.take_letter(edit self, slot: Size) -> Letter<Body>? {

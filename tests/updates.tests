@@ -111,3 +111,63 @@ test "an update is replaced while the endpoint that it waits on is in transit" {
   a3 = unwrap(edit office, b2, "yours")
   expect read_all(edit office, a3) == ["2"]
 }
+
+test "a replaced update's copies go with it, and an earlier message keeps its own" {
+  var Channels { office, a1, a2, b1, b2 } = Channels()
+  office.send(a1, "earlier", [b2])
+  office.send_update(a1, "1", [b2, a2, b2])
+  expect office.send_update(a1, "2", [b1])
+  expect office.status(b2) is Status { holders: 2, in_transit: 1, .. }
+  expect office.status(a2) is Status { holders: 1, in_transit: 0, .. }
+  received = ["earlier", "2"].map(body => unwrap(edit office, a2, body))
+  expect received.map(handle => Int(office.status(handle).id)) == [3, 2]
+  expect office.receive(a2) == :empty
+}
+
+test "an update that has the only way to an endpoint stays, and that endpoint keeps its mail" {
+  var Channels { office, a1, a2, b1, b2 } = Channels()
+  office.send(b1, "unread")
+
+  // A copy in its own queue would keep it open for now, but only until a collection.
+  is_queued_on_itself = each(false, true)
+  if is_queued_on_itself { office.send(b1, "yourself", [b2]) }
+  office.send_update(a1, "1", [b2])
+  office.release(b2)
+  expect not office.send_update(a1, "2")
+  expect office.send_update(a1, "3")
+  expect office.collect().closed.is_empty() and office.receive(b1) == :empty
+
+  b3 = unwrap(edit office, a2, "1")
+  expect office.receive(b3) == :message("unread", [])
+  expect read_all(edit office, a2) == ["3"]
+}
+
+test "one endpoint with no handle keeps an update, wherever it stands among the others" {
+  var Channels { office, a1, b1, b2, .. } = Channels()
+  var enclosed: List<Handle> = [b1, b1]
+  enclosed.insert(each(0..=2), b2)
+  office.send_update(a1, "1", enclosed)
+  office.release(b2)
+  expect not office.send_update(a1, "2")
+  expect office.status(b1) is Status { holders: 3, in_transit: 2, is_partner_open: true, .. }
+}
+
+test "an endpoint with no handle in an earlier message doesn't keep an update" {
+  var Channels { office, a1, a2, b1, b2 } = Channels()
+  office.send(a1, "yours", [b2])
+  office.release(b2)
+  office.send_update(a1, "1", [b1])
+  expect office.send_update(a1, "2")
+  expect Int(office.status(unwrap(edit office, a2, "yours")).id) == 3
+  expect read_all(edit office, a2) == ["2"]
+}
+
+test "an update doesn't close the endpoint that it's sent to, though only the stale one holds it" {
+  var Channels { office, a1, a2, .. } = Channels()
+  office.send_update(a1, "yourself", [a2])
+  office.release(a2)
+  expect not office.send_update(a1, "2")
+  expect office.receive(a1) == :empty
+  expect office.collect().closed.map(id => Int(id)) == [1]
+  expect office.receive(a1) == :partner_closed
+}
