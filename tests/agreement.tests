@@ -43,6 +43,25 @@ fn Twins.send(edit self, hold: Int, enclosed: [Int]) {
   }
 }
 
+fn Twins.send_update(edit self, hold: Int, enclosed: [Int]) {
+  @sent_count += 1
+  handles = enclosed.map(each => @handles[each])
+  endpoints = enclosed.filter_map(each => @model.holds[each])
+  from = @model.endpoint(hold)
+  if endpoints.size < enclosed.size {
+    expect @office.send_update(@handles[hold], @sent_count, handles) fails ReleasedHandle {}
+  } else if not @model.is_partner_open(from) {
+    expect @office.send_update(@handles[hold], @sent_count, handles) fails PartnerClosed {}
+  } else {
+    stranded = @model.stranded()
+    has_replaced = @office.send_update(@handles[hold], @sent_count, handles)
+    expect has_replaced == @model.send_update(from, @sent_count, endpoints)
+
+    // Whatever the rule for replacing is, it mustn't put an endpoint out of reach.
+    expect @model.stranded() == stranded
+  }
+}
+
 // Returns whether there was anything to receive.
 fn Twins.receive(edit self, hold: Int) -> ignorable Bool {
   expected = @model.receive(hold)
@@ -168,6 +187,9 @@ type Step =
   | send(u8, Picks)
   | hand_over(u8, u8)
   | enclose_any(u8, u8)
+  | update(u8, Picks)
+  | hand_over_in_update(u8, u8)
+  | update_with_any(u8, u8)
   | receive(u8)
   | release(u8)
   | collect
@@ -195,6 +217,16 @@ fn Twins.run(edit self, step: Step) {
       @release(picked(holds, parcel))
     }
     :enclose_any(pick, parcel) => @send(picked(holds, pick), [Int(parcel) % @handles.size])
+    :update(pick, picks) => {
+      @send_update(picked(holds, pick), picks.map(each => picked(holds, each)))
+    }
+    :hand_over_in_update(pick, parcel) => {
+      @send_update(picked(holds, pick), [picked(holds, parcel)])
+      @release(picked(holds, parcel))
+    }
+    :update_with_any(pick, parcel) => {
+      @send_update(picked(holds, pick), [Int(parcel) % @handles.size])
+    }
     :receive(pick) => @receive(picked(holds, pick))
     :release(pick) => @release(picked(holds, pick))
     :collect => @collect()
@@ -229,6 +261,7 @@ fn Twins.refuse(edit self, foreign: Handle, picks: Picks) {
     var mixed = copy own
     mixed.insert(at, foreign)
     expect @office.send(mixed[0], 0, mixed[1..]) fails ForeignHandle {}
+    expect @office.send_update(mixed[0], 0, mixed[1..]) fails ForeignHandle {}
   }
 }
 
@@ -303,6 +336,28 @@ test "long runs of programs get the model's answers" (seed: u32) {
     })
 
     twins.compare_lists()
+  }
+
+  twins.finish()
+}
+
+// There are few channels here, so that an update often finds another at the back of its queue.
+test "long runs of updates get the model's answers" (seed: u32) {
+  var twins = Twins {}, rng = random.new(seed)
+  for _ in 0..3 { twins.open_channel() }
+  for _ in 0..80 {
+    picks = List.filled_by(3, _ => u8(rng.below(256)))
+    twins.run(match rng.below(20) {
+      0..=8 => :update(picks[0], picks[1..=rng.below(3)])
+      9 | 10 => :hand_over_in_update(picks[0], picks[1])
+      11 | 12 => :send(picks[0], picks[1..=rng.below(2)])
+      13..=16 => :receive(picks[0])
+      17 => :give(picks[0], picks[1])
+      18 => :open
+      else => :collect
+    })
+
+    twins.compare()
   }
 
   twins.finish()

@@ -1,7 +1,7 @@
 // A plain version of the spec. It keeps no counts, uses nothing of the package's, and finds the
 // survivors by having the programs read all the mail that they can get at.
 
-pub type Mail = letter(Int, List<Int>) | notice
+pub type Mail = letter(Int, List<Int>) | update(Int, List<Int>) | notice
 
 pub data ModelEndpoint { partner: Int, is_open: Bool = true, queue: List<Mail> = [] }
 
@@ -31,6 +31,16 @@ pub fn Model.send(edit self, from: Int, body: Int, take enclosed: List<Int>) {
   @endpoints[partner].queue.push(:letter(body, enclosed))
 }
 
+// Returns whether it replaced one.
+pub fn Model.send_update(edit self, from: Int, body: Int, take enclosed: List<Int>) -> Bool {
+  partner = @endpoints[from].partner
+  replaces = @endpoints[partner].queue.last() is some(:update(_, stale))
+    and stale.all(endpoint => @handle_count(endpoint) > 0)
+  if replaces { _ = @endpoints[partner].queue.pop() }
+  @endpoints[partner].queue.push(:update(body, enclosed))
+  replaces
+}
+
 pub fn Model.duplicate(edit self, hold: Int) { @issue(@endpoint(hold), via: hold) }
 
 pub fn Model.receive(edit self, hold: Int) -> Mail? {
@@ -38,7 +48,7 @@ pub fn Model.receive(edit self, hold: Int) -> Mail? {
   if @endpoints[endpoint].queue.is_empty() { return none }
   mail = @endpoints[endpoint].queue.remove(0)
   for enclosed in mail.enclosed() { @issue(enclosed, via: hold) }
-  mail
+  if mail is :update(body, enclosed) { :letter(body, enclosed) } else { mail }
 }
 
 pub fn Model.release(edit self, hold: Int) {
@@ -49,15 +59,20 @@ pub fn Model.release(edit self, hold: Int) {
   }
 }
 
-// Returns the endpoints that it closed, in order.
-pub fn Model.collect(edit self) -> List<Int> {
+// Returns the open endpoints that no program could obtain, in order.
+pub fn Model.stranded(self) -> List<Int> {
   var trial = copy self, hold = 0
   while hold < trial.holds.size {
     while trial.holds[hold] is not none and trial.receive(hold) is not none {}
     hold += 1
   }
 
-  stranded = @open().filter(endpoint => trial.handle_count(endpoint) == 0)
+  @open().filter(endpoint => trial.handle_count(endpoint) == 0)
+}
+
+// Returns the endpoints that it closed, in order.
+pub fn Model.collect(edit self) -> List<Int> {
+  stranded = @stranded()
   for endpoint in stranded { @close(endpoint) }
   stranded
 }
@@ -103,7 +118,7 @@ fn Model.close(edit self, endpoint: Int) {
 
 fn Mail.enclosed(self) -> List<Int> {
   match self {
-    :letter(_, enclosed) => enclosed
+    :letter(_, enclosed) | :update(_, enclosed) => enclosed
     :notice => []
   }
 }
