@@ -213,6 +213,49 @@ fn exit_with_long_chain() {
   insist(office.ready_programs().is_empty(), "nobody left awake")
 }
 
+fn hung_window() {
+  var office = PostOffice<Text>.new()
+  (sender, inbox) = office.open_channel()
+  _ = office.open_channel()
+  for number in 0..100_000 { office.send(sender, "ordinary {number}") }
+  timed("send a million updates to a hung window", () => {
+    for number in 1..=million {
+      insist(office.send_update(sender, "{number}") == (number > 1), "all but the first to replace")
+    }
+  })
+
+  for number in 0..100_000 {
+    insist(office.receive(inbox) == :message("ordinary {number}", []), "each ordinary message")
+  }
+
+  insist(office.receive(inbox) == :message("1000000", []), "the latest update")
+  insist(office.receive(inbox) is :empty, "no stale update")
+}
+
+// The updates have endpoints, and so do the messages ahead of them.
+fn updates_behind_a_long_queue() {
+  var office = PostOffice<Int>.new()
+  (sender, inbox) = office.open_channel()
+  office.give(inbox, office.start_program())
+  alone = time_rounds(() => _ = office.send_update(sender, 0, [sender]))
+
+  for _ in 0..million / 2 { _ = office.duplicate(inbox) }
+  watched = time_rounds(() => _ = office.send_update(sender, 0, [sender]))
+  insist(watched < alone * 10, "that a replacement doesn't wake the reader's handles again")
+
+  for number in 0..million { office.send(sender, number, [sender]) }
+  behind = time_rounds(() => _ = office.send_update(sender, 0, [sender]))
+  Console.print("100 updates: {alone.micros()} us alone, {behind.micros()} us behind a million")
+  insist(behind < alone * 10, "that a long queue doesn't slow an update")
+
+  office.send_update(sender, 0, List.filled(million, inbox))
+  timed("replace an update with a million copies", () => {
+    insist(office.send_update(sender, 1), "that it's replaced")
+  })
+
+  insist(office.status(inbox).in_transit == 0, "that its copies go with it")
+}
+
 fn main() {
   small_loops_in_a_crowd()
   long_loop()
@@ -222,4 +265,6 @@ fn main() {
   short_lives_in_a_crowd()
   crowded_endpoint()
   exit_with_long_chain()
+  hung_window()
+  updates_behind_a_long_queue()
 }
