@@ -18,7 +18,7 @@ internal type Cursor {
 
 // A node with no item is vacant, and its `next` is then the next vacant node. `previous` means
 // nothing in a vacant node, or in a queue's first.
-type Node<T: Owned> { item: T?, next: Size?, previous: Size }
+type Node<T: Owned> { previous: Size, item: T?, next: Size? }
 
 internal type Pool<T: Owned> {
   nodes: List<Node<T>>,
@@ -78,11 +78,11 @@ internal fn Pool.push(edit self, edit queue: Queue, _number: Size, take item: T)
   @items = proof_only(@items.with_item_at(_number, @items[_number] + [item]))
   at = @first_vacant else @nodes.size
   if at == @nodes.size {
-    @nodes.push(Node { item, next: none, previous: queue.last })
+    @nodes.push(Node { previous: queue.last, item, next: none })
   } else {
     @first_vacant = @nodes[at].next
     @vacant = proof_only(@vacant[..@vacant.size - 1])
-    @nodes[at] = Node { item, next: none, previous: queue.last }
+    @nodes[at] = Node { previous: queue.last, item, next: none }
   }
 
   if queue.is_empty() { queue.first = at } else { @nodes[queue.last].next = at }
