@@ -109,12 +109,18 @@ fn Network.gather_from(edit self, slot: Size, _unsearched: ProofOnly<List<List<S
     invariant @tallies_leave(_unsearched.with_item_at(slot, queue[rest.passed..]))
     decreases queue.size - rest.passed
 
-    if @endpoints[enclosed].is_candidate() {
-      prove @tally(enclosed) < @endpoints[enclosed].in_transit
-      position = @suspect(enclosed)
-      @suspects[position].copies_inside += 1
-    }
+    if @endpoints[enclosed].is_candidate() { @count_copy(enclosed) }
   }
+}
+
+// Counts one copy of a candidate, and makes it a suspect. Written inside the loop above, this is
+// only sometimes proved not to panic.
+fn Network.count_copy(edit self, slot: Size) {
+  proved require slot < @endpoints.size and @endpoints[slot].is_candidate()
+  proved require @tally(slot) < @endpoints[slot].in_transit
+
+  position = @suspect(slot)
+  @suspects[position].copies_inside += 1
 }
 
 // Leaves only the stranded suspects. Every stranded endpoint has been gathered, so a copy that

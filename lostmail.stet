@@ -251,6 +251,7 @@ pub fn PostOffice.send(edit self, handle: Handle, take body: Body, enclosed: [Ha
     mail.last() is some(message)
       and identical(mail, (old self).mail(partner(from)) + [message])
       and identical(message.body, body)
+      and not message.is_update
       and @hold(enclosed, message.enclosed)
       and @keeps_mail_but(old self, partner(from))
   }
@@ -270,11 +271,73 @@ pub fn PostOffice.send_update(
   take body: Body,
   enclosed: [Handle] = [],
 ) -> ignorable Bool fails ForeignHandle | PartnerClosed | ReleasedHandle {
+  claim never panics
+  claim succeeds
+    == (old @is_held(handle)
+      and enclosed.all(each => (old self).is_held(each))
+      and (old self).status(handle).is_partner_open)
+  claim if fails { identical(self, old self) }
+  claim (fails ForeignHandle)
+    == (old @is_foreign(handle) or enclosed.any(each => (old self).is_foreign(each)))
+  claim (fails ForeignHandle or fails ReleasedHandle)
+    == not (old @is_held(handle) and enclosed.all(each => (old self).is_held(each)))
+  claim @has_issued(old self, [])
+
+  // It replaces the newest message exactly when that's an update whose endpoints all have handles.
+  claim if succeeds and @endpoint_of(handle) is some(from) {
+    result
+      == ((old self).mail(partner(from)).last() is some(stale)
+        and stale.is_update
+        and every slot in stale.enclosed { (old self).has_handle_to(slot) })
+  }
+
+  // It ends up at the back of the partner's queue, and every other message stays where it was.
+  claim if succeeds and @endpoint_of(handle) is some(from) {
+    earlier = (old self).mail(partner(from))
+    mail = @mail(partner(from))
+    mail.last() is some(message)
+      and identical(mail, earlier[..earlier.size - Int(result)] + [message])
+      and identical(message.body, body)
+      and message.is_update
+      and @hold(enclosed, message.enclosed)
+      and @keeps_mail_but(old self, partner(from))
+  }
+
+  // Whatever it replaces, nobody loses an ordinary message, or an endpoint that they could obtain.
+  claim every slot: Size {
+    every at, message in (old self).mail(slot) {
+      message.is_update or identical(@mail(slot).get(at), some(message))
+    }
+  }
+
+  claim every slot: Size {
+    if (old self).is_obtainable(slot) { @is_obtainable(slot) }
+  }
+
   to = @destination(handle, enclosed)
   has_replaced = @network.withdraw_update(to)
   letter = Letter { body, enclosure_count: enclosed.size, is_update: true }
   @network.post_message(to, letter, enclosed, @handles)
   @owners.set_ready(to, true)
+  prove @network.has_delivery(to)
+  prove every slot: Size {
+    slot == to or @network.has_delivery(slot) == (old @network).has_delivery(slot)
+  }
+
+  prove @network.is_mirrored(@owners)
+  prove @drops_only_spare_copies(old self)
+  prove every slot: Size {
+    (old self).has_handle_to(slot) == (old @network.handle_count(slot) > 0)
+  } by {
+    handles.counts_its_handles(old @handles, slot)
+  }
+
+  prove every slot: Size {
+    if (old self).is_obtainable(slot) { @is_obtainable(slot) }
+  } by {
+    stays_obtainable(old self, self, slot)
+  }
+
   has_replaced
 }
 
@@ -301,6 +364,21 @@ fn Network.post_message(
   enclosed: [Handle],
   table: handles.Table,
 ) {
+  proved require @is_settled() and @matches_letters_but(no_slot) and @is_open(to)
+  proved require letter.enclosure_count == enclosed.size
+  proved require every each in enclosed { table.get(each) is not none }
+  proved require every slot: Size { table.count_for(slot) == @handle_count(slot) }
+  claim @is_settled() and @matches_letters_but(no_slot)
+  claim @keeps_states(old self) and @keeps_handles(old self) and @keeps_queues_but(old self, to)
+  claim @letters.items[to].size > 0
+  claim every slot in old @enclosures.items[to] { @enclosures.items[to].has(slot) }
+  claim @mail(to).last() is some(message)
+    and identical(@mail(to), (old self).mail(to) + [message])
+    and identical(message.body, letter.body)
+    and message.is_update == letter.is_update
+    and message.enclosed.size == enclosed.size
+    and every at, each in enclosed { table.get(each) == message.enclosed[at] }
+
   @post(to, letter)
   spec before = self
   spec var sent = List<Size>()
@@ -476,6 +554,7 @@ pub fn PostOffice.collect(edit self) -> ignorable Collection {
   // It only looks through a queue by `search`, which requires an endpoint whose holders are all in
   // transit.
   claim never uses queues.Pool.cursor except [Network.search]
+  claim never uses queues.Pool.tail_cursor
   claim result.examined <= (old @network).candidates().size
 
   @just_closed.clear()

@@ -184,19 +184,55 @@ fn Network.enclose(edit self, to: Size, sent: Size) {
 // did. One that encloses an endpoint with no handle has to stay, since reading it may be the only
 // way to obtain that endpoint. Having other copies isn't enough, as they may all be stranded.
 fn Network.withdraw_update(edit self, slot: Size) -> Bool {
+  proved require @is_settled() and @matches_letters_but(no_slot) and @is_open(slot)
+
+  spec mail = (old self).mail(slot)
+
+  claim result
+    == (mail.last() is some(stale)
+      and stale.is_update
+      and every enclosed in stale.enclosed { (old self).handle_count(enclosed) > 0 })
+  claim @is_settled() and @matches_letters_but(no_slot)
+  claim @keeps_states(old self) and @keeps_handles(old self) and @keeps_queues_but(old self, slot)
+  claim identical(@mail(slot), mail[..mail.size - Int(result)])
+  claim every enclosed in old @enclosures.items[slot] {
+    @enclosures.items[slot].has(enclosed) or @handle_count(enclosed) > 0
+  }
+
   newest = @letters.last(@endpoints[slot].letters, slot) else return false
   count = newest.enclosure_count
+  proof removes_last_message(@letters.items[slot], @enclosures.items[slot])
   if not newest.is_update or not @newest_copies_have_handles(slot, count) { return false }
 
   _ = @letters.pop_last(edit @endpoints[slot].letters, slot)
-  for _ in 0..count { @withdraw_enclosure(slot) }
+  spec queue = @enclosures.items[slot]
+  for done in 0..count {
+    invariant @is_settled() and @keeps_states(old self) and @keeps_handles(old self)
+    invariant @enclosures.items
+      == (old @enclosures.items).with_item_at(slot, queue[..queue.size - done])
+
+    @withdraw_enclosure(slot)
+  }
+
   true
 }
 
 // Whether each of the last `count` copies in a queue is of an endpoint that has a handle.
 fn Network.newest_copies_have_handles(self, slot: Size, count: Size) -> Bool {
+  proved require slot < @endpoints.size and count <= @enclosures.items[slot].size
+
+  spec queue = @enclosures.items[slot]
+
+  claim result == every at in queue.size - count..queue.size { @handle_count(queue[at]) > 0 }
+
   var rest = @enclosures.tail_cursor(@endpoints[slot].enclosures, slot, count)
   while @enclosures.next(edit rest) is some(enclosed) {
+    invariant @enclosures.has_cursor(rest) and rest.number == slot
+    invariant queue.size - count <= rest.passed <= queue.size
+    invariant every at in queue.size - count..rest.passed { @handle_count(queue[at]) > 0 }
+    decreases queue.size - rest.passed
+
+    proof has_copies(@enclosures.items, enclosed)
     if @endpoints[enclosed].is_candidate() { return false }
   }
 
@@ -205,7 +241,16 @@ fn Network.newest_copies_have_handles(self, slot: Size, count: Size) -> Bool {
 
 // Drops the newest copy in a queue. Its endpoint has a handle, so this closes and strands nothing.
 fn Network.withdraw_enclosure(edit self, slot: Size) {
+  proved require @is_settled() and slot < @endpoints.size
+  proved require @enclosures.items[slot].last() is some(newest) and @handle_count(newest) > 0
+
+  spec queue = old @enclosures.items[slot]
+
+  claim @enclosures.items == (old @enclosures.items).with_item_at(slot, queue[..queue.size - 1])
+  claim @is_settled() and @keeps_states(old self) and @keeps_handles(old self)
+
   enclosed = @enclosures.pop_last(edit @endpoints[slot].enclosures, slot)
+  prove @endpoints[enclosed].in_transit > 0 by { has_copies(old @enclosures.items, enclosed) }
   @endpoints[enclosed].in_transit -= 1
   @endpoints[enclosed].holders -= 1
 }

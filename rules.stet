@@ -45,7 +45,7 @@ pub spec fn PostOffice.has_read_notice(self, slot: Int) -> Bool {
   @is_open(slot) and @network.endpoints[slot].state is :notice_read
 }
 
-pub spec data Message<Body: Owned> { body: Body, enclosed: List<Size> }
+pub spec data Message<Body: Owned> { body: Body, enclosed: List<Size>, is_update: Bool }
 
 // An endpoint's unread messages, oldest first.
 pub spec fn PostOffice.mail(self, slot: Int) -> [Message<Body>] {
@@ -62,13 +62,17 @@ spec fn messages<Body: Owned>(letters: [Letter<Body>], enclosures: [Size]) -> [M
 
   first = letters.first() else return []
   count = min(first.enclosure_count, enclosures.size)
-  [Message { body: first.body, enclosed: enclosures[..count] }]
+  [Message { body: first.body, enclosed: enclosures[..count], is_update: first.is_update }]
     + messages(letters[1..], enclosures[count..])
 }
 
 // Every endpoint but that one has the same unread messages as before.
 pub spec fn PostOffice.keeps_mail_but(self, before: PostOffice<Body>, changed: Int) -> Bool {
   every slot: Size { slot == changed or identical(@mail(slot), before.mail(slot)) }
+}
+
+pub spec fn PostOffice.has_handle_to(self, slot: Size) -> Bool {
+  any handle: Handle { @endpoint_of(handle) == slot }
 }
 
 // One of an endpoint's unread messages has a copy of `slot` in it.

@@ -11,7 +11,8 @@ proof fn appends_message<Body: Owned>(
   require enclosure_total(letters) == enclosures.size, letter.enclosure_count == sent.size
   claim identical(
     messages(letters + [letter], enclosures + sent),
-    messages(letters, enclosures) + [Message { body: letter.body, enclosed: sent }],
+    messages(letters, enclosures)
+      + [Message { body: letter.body, enclosed: sent, is_update: letter.is_update }],
   )
 
   if letters.first() is some(first) {
@@ -27,6 +28,25 @@ proof fn removes_message<Body: Owned>(letters: [Letter<Body>], enclosures: [Size
   claim count <= enclosures.size and enclosure_total(letters[1..]) == enclosures.size - count
   claim identical(messages(letters, enclosures)[1..], messages(letters[1..], enclosures[count..]))
   claim messages(letters, enclosures)[0].enclosed == enclosures[..count]
+}
+
+proof fn removes_last_message<Body: Owned>(letters: [Letter<Body>], enclosures: [Size]) {
+  require enclosure_total(letters) == enclosures.size, letters.size > 0
+
+  spec last = letters[letters.size - 1]
+  spec earlier = letters[..letters.size - 1]
+  spec kept = enclosures.size - last.enclosure_count
+
+  claim kept >= 0 and enclosure_total(earlier) == kept
+  claim identical(
+    messages(letters, enclosures),
+    messages(earlier, enclosures[..kept])
+      + [Message { body: last.body, enclosed: enclosures[kept..], is_update: last.is_update }],
+  )
+
+  prove identical(letters, earlier + [last])
+  prove enclosures == enclosures[..kept] + enclosures[kept..]
+  appends_message(earlier, enclosures[..kept], last, enclosures[kept..])
 }
 
 proof fn shares_out<Body: Owned>(letters: [Letter<Body>], enclosures: [Size], slot: Size) {

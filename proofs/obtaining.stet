@@ -88,3 +88,59 @@ proof fn was_obtainable<Body: Owned>(
   steps = Steps { count: after.network.ranking.ranks[slot] }
   is_reached(before, after, slot, steps.count)
 }
+
+// The handles are the same, and any copy that has gone was of an endpoint that has one.
+spec fn PostOffice.drops_only_spare_copies(self, before: PostOffice<Body>) -> Bool {
+  identical(@handles, before.handles)
+    and @network.endpoints.size == before.network.endpoints.size
+    and every from, queue in before.network.enclosures.items {
+      every slot in queue {
+        @network.enclosures.items[from].has(slot) or @network.handle_count(slot) > 0
+      }
+    }
+}
+
+// A route that went by a dropped copy can start from that endpoint's handle instead.
+proof fn stays_within<Body: Owned>(
+  before: PostOffice<Body>,
+  after: PostOffice<Body>,
+  handle: Handle,
+  slot: Size,
+  steps: Int,
+) {
+  require after.drops_only_spare_copies(before), before.leads_within(handle, slot, steps)
+  decreases steps
+  claim any other: Handle { after.leads_within(other, slot, steps) }
+
+  handles.counts_its_handles(after.handles, slot)
+  if after.network.handle_count(slot) == 0 {
+    prove every from: Size {
+      if steps > 0
+          and before.encloses(from, slot)
+          and before.leads_within(handle, from, steps - 1) {
+        any other: Handle { after.leads_within(other, slot, steps) }
+      }
+    } by {
+      stays_within(before, after, handle, from, steps - 1)
+      encloses_its_copies(before, from, slot)
+      encloses_its_copies(after, from, slot)
+    }
+  }
+}
+
+proof fn stays_obtainable<Body: Owned>(
+  before: PostOffice<Body>,
+  after: PostOffice<Body>,
+  slot: Size,
+) {
+  require after.drops_only_spare_copies(before)
+  claim if before.is_obtainable(slot) { after.is_obtainable(slot) }
+
+  prove every handle: Handle {
+    every steps: Steps {
+      if before.leads_within(handle, slot, steps.count) { after.is_obtainable(slot) }
+    }
+  } by {
+    stays_within(before, after, handle, slot, steps.count)
+  }
+}

@@ -19,6 +19,12 @@ spec fn Network.is_open(self, slot: Int) -> Bool {
   0 <= slot < @endpoints.size and @endpoints[slot].state is not :closed
 }
 
+spec fn Network.mail(self, slot: Int) -> [Message<Body>] {
+  require 0 <= slot < @endpoints.size
+
+  messages(@letters.items[slot], @enclosures.items[slot])
+}
+
 spec fn Network.open_total(self) -> Int {
   @endpoints.count(endpoint => endpoint.state is not :closed)
 }
@@ -132,6 +138,14 @@ spec fn Network.keeps_copies_but(self, before: Network<Body>, closing: Int) -> B
     if @is_open(slot) and slot != closing {
       @enclosures.items[slot] == before.enclosures.items[slot]
     }
+  }
+}
+
+spec fn Network.keeps_queues_but(self, before: Network<Body>, changed: Int) -> Bool {
+  @endpoints.size == before.endpoints.size and every slot in 0..@endpoints.size {
+    slot == changed
+      or (identical(@letters.items[slot], before.letters.items[slot])
+        and @enclosures.items[slot] == before.enclosures.items[slot])
   }
 }
 
