@@ -44,6 +44,8 @@ fn main() {
   (compositor, inbox) = office.open_channel()
   office.give(inbox, window)
   office.send(compositor, Resize { width: 1.0, hints: Map() })
+  office.send_update(compositor, Resize { width: 2.0, hints: Map() }, [compositor])
+  Console.print("replaced: {office.send_update(compositor, Resize { width: 3.0, hints: Map() })}")
   for program in office.ready_programs() {
     if office.ready_handles(program) == [inbox] and office.owner(inbox) == program {
       Console.print("{names[program]} woke, and closed {office.exit(program).size}")
@@ -59,5 +61,6 @@ out/main >../log 2>&1 || fail "the user's program failed"
 [ "$(cat ../log)" = "closed 1, leaving 1
 the peer was told
 the handle belongs to another office
+replaced: true
 window woke, and closed 1
 the program has exited" ] || fail "the user's program printed something else"
