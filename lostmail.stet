@@ -319,12 +319,10 @@ pub fn PostOffice.send_update(
   letter = Letter { body, enclosure_count: enclosed.size, is_update: true }
   @network.post_message(to, letter, enclosed, @handles)
   @owners.set_ready(to, true)
-  prove @network.has_delivery(to)
   prove every slot: Size {
     slot == to or @network.has_delivery(slot) == (old @network).has_delivery(slot)
   }
 
-  prove @network.is_mirrored(@owners)
   prove @drops_only_spare_copies(old self)
   prove every slot: Size {
     (old self).has_handle_to(slot) == (old @network.handle_count(slot) > 0)

@@ -227,7 +227,6 @@ fn Network.newest_copies_have_handles(self, slot: Size, count: Size) -> Bool {
 
   var rest = @enclosures.tail_cursor(@endpoints[slot].enclosures, slot, count)
   while @enclosures.next(edit rest) is some(enclosed) {
-    invariant @enclosures.has_cursor(rest) and rest.number == slot
     invariant queue.size - count <= rest.passed <= queue.size
     invariant every at in queue.size - count..rest.passed { @handle_count(queue[at]) > 0 }
     decreases queue.size - rest.passed

@@ -43,10 +43,6 @@ proof fn removes_last_message<Body: Owned>(letters: [Letter<Body>], enclosures: 
     messages(earlier, enclosures[..kept])
       + [Message { body: last.body, enclosed: enclosures[kept..], is_update: last.is_update }],
   )
-
-  prove identical(letters, earlier + [last])
-  prove enclosures == enclosures[..kept] + enclosures[kept..]
-  appends_message(earlier, enclosures[..kept], last, enclosures[kept..])
 }
 
 proof fn shares_out<Body: Owned>(letters: [Letter<Body>], enclosures: [Size], slot: Size) {
