@@ -36,6 +36,7 @@ an owner.
 | `new(number = 0)` | Returns an empty office. The number can be any Int, and tells its handles from other offices'. |
 | `open_channel()` | Returns a handle to each end of a new channel. |
 | `send(handle, body, enclosed = [])` | Queues a message on the other end, with a copy of each enclosed endpoint. The sender keeps its handles. Fails with `PartnerClosed` if the other end has closed. |
+| `send_update(handle, body, enclosed = [])` | Sends an [update](#updates), which replaces a stale one at the back of the queue. Returns whether it did, which you can ignore. It's refused as a send is. |
 | `receive(handle)` | Returns `:message(body, handles)`, `:empty`, or once, after the partner's last message, `:partner_closed`. The handles are new, and yours to release. It never waits. |
 | `duplicate(handle)` | Returns another hold on the same endpoint. |
 | `release(handle)` | Gives up a hold. An endpoint with no holders left closes, and its unread messages are dropped. |
@@ -51,6 +52,36 @@ afford to lose one, first ask for the `status` of each handle.
 **Don't put a handle in a body.** Only `enclosed` puts an endpoint in transit. One in a body still
 counts as held, and keeps its owner. So if it has none and that message is never read, the endpoint
 never closes. If it has one, that program's exit releases it, even after the message has been read.
+
+## Updates
+When only the latest message matters, such as where the pointer is, send it as an update. Then a
+reader that hangs finds one waiting, and not a million.
+
+```stet
+import local/lostmail { PostOffice }
+
+fn main() {
+  var office = PostOffice<Text>.new()
+  (compositor, window) = office.open_channel()
+
+  office.send_update(compositor, "at 1")
+  office.send_update(compositor, "at 2")  // This replaces "at 1".
+  office.send(compositor, "click")
+  office.send_update(compositor, "at 3")  // "at 2" stays, since the click is behind it.
+
+  while office.receive(window) is :message(body, _) { Console.print(body) }  // at 2, click, at 3
+}
+```
+
+If the newest unread message in the queue is an update too, the new one replaces it, whichever
+handle sent it. The stale one is never delivered, and its body and its copies of endpoints are
+dropped at once. Otherwise the new one goes to the back. The reader gets an update as an ordinary
+message, and is woken for it in the same way.
+
+**A stale update stays if it encloses an endpoint that no handle holds.** Reading it may be the only
+way to obtain that endpoint, so the new one goes behind it, and the call returns false. If you hand
+over an endpoint in every update, and release it, they pile up as ordinary messages do. To have them
+replaced, keep your handle until you've sent the next one.
 
 ## Programs
 A program owns handles. You can ask which programs have mail, and an exit releases all that one
@@ -137,20 +168,22 @@ releases and not after each: a chain of 40,000 that's collected each time it's w
 takes 19 s in all.
 
 A list takes time only for what it lists and sorts. The other calls take amortized constant time for
-each message, handle and endpoint that they move or drop. When an endpoint becomes ready or stops
-being ready, the call also visits each of its owned handles. Memory is reused, but never shrinks.
+each message, handle and endpoint that they move or drop, however long the queue is. When an
+endpoint becomes ready or stops being ready, the call also visits each of its owned handles. Memory
+is reused, but never shrinks.
 
 test/scale.stet printed these times on one core of a development machine, and peaked at 460 MB:
 
 | Job | Time |
 |-|-|
 | Build, keep, strand and collect a loop of 10, with or without a million other endpoints open | 0.8 µs |
-| Collect a loop of a million endpoints | 75 ms |
-| Send and receive a message | 14 ns |
-| Send, receive and release an endpoint | 34 ns |
+| Collect a loop of a million endpoints | 30 ms |
+| Send and receive a message | 15 ns |
+| Send, receive and release an endpoint | 42 ns |
+| Replace an update that has an endpoint, with or without a million messages ahead of it | 20 ns |
 | Start a program, wake it, list it and let it exit, with or without half a million others | 0.2 µs |
-| An exit that closes a million endpoints, and wakes their peers | 70 ms |
-| List a million ready handles | 40 ms |
+| An exit that closes a million endpoints, and wakes their peers | 30 ms |
+| List a million ready handles | 15 ms |
 
 ## What's proved and what's tested
 **Proved,** for any sequence of calls. The claims are in lostmail.stet and programs.stet, and
@@ -170,7 +203,11 @@ rules.stet defines their terms.
 - A new program owns nothing, and equals no earlier one. It runs until it exits, and then it owns
   nothing and never runs again.
 - Messages arrive once each, in the order sent, with their bodies and endpoints. An endpoint that
-  stays open loses none, and a closed one keeps none.
+  stays open loses none but an update that's replaced, and a closed one keeps none.
+- An update replaces the newest message in its own queue exactly when that's an update whose
+  endpoints all have handles, and it returns whether it did. It ends up at the back of that queue,
+  and no other message moves. So an ordinary message is never replaced.
+- An endpoint that could be obtained before an update can still be obtained after it.
 - `receive` gives the notice exactly when the partner has closed, the queue is empty, and that
   endpoint hasn't had it yet.
 - A collection only starts a search on the queue of an endpoint whose holders are all in transit,
@@ -181,8 +218,8 @@ rules.stet defines their terms.
 - An endpoint's holders are its handles plus its copies in unread messages. `status` and
   `open_count` are right. Ids count up from 0, so a new endpoint gets one that no other has had.
 - A call is refused exactly when one of its handles isn't held, its program isn't running here, or
-  it's a send and the partner has closed. The reasons come in the order given above. A refused call
-  changes nothing in the office.
+  it's a send or an update and the partner has closed. The reasons come in the order given above. A
+  refused call changes nothing in the office.
 - An office keeps the number that it was made with. A call fails with `ForeignHandle` exactly when
   one of its handles has another number, whatever else is wrong with the call. So a handle, held or
   released, is refused by every office with another number, and is never foreign to its own.
@@ -196,18 +233,20 @@ rules.stet defines their terms.
   cleanup that a body runs when it's dropped.
 - A handle or a program from another office with the same number can't corrupt this one, but it may
   be taken for one of its own.
-- `stet add` says that the package has 57 unproved guards, since it doesn't use the claims. Those
+- `stet add` says that the package has 69 unproved guards, since it doesn't use the claims. Those
   tests are still made at run time, but only the one on 2^63 can fail. lostmail.stet says why it has
   no `must only panic explicitly`.
 
 **Only tested:**
 - How long calls take. That includes a collection spending no time on endpoints that no suspect
   leads to. One test booby-traps 10,000 others, and another times collections among a million.
-  Others time lists, exits and wake-ups among half a million programs or handles.
+  Others time lists, exits and wake-ups among half a million programs or handles, and updates behind
+  a million messages.
+- That a run of updates that replace one another takes the room of one.
 - That the record of who owns what reuses its memory, and takes none if no handle has an owner.
 - That `examined` is the real number of queues searched.
 - That `release` and `exit` leave a stranded loop open until it's collected.
-- That the body of a dropped or refused message is freed at once, and has its cleanup run.
+- That the body of a dropped, replaced or refused message is freed at once, and has its cleanup run.
 - That another project can add the package and release with a body type of its own.
 
 The tests also compare every call with a plain model, which finds the survivors by reading all the
