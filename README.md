@@ -186,62 +186,75 @@ test/scale.stet printed these times on one core of a development machine, and pe
 | List a million ready handles | 15 ms |
 
 ## What's proved and what's tested
-**Proved,** for any sequence of calls. The claims are in lostmail.stet and programs.stet, and
-rules.stet defines their terms.
-- After `collect`, an endpoint is open exactly if a handle held it or could have obtained it by
-  receiving, in any number of steps. The ids that it returns are those of the endpoints it closed.
-- `release` and `exit` never close an endpoint that could be obtained from a handle that they don't
-  release, and no other call closes any. An endpoint with no holders is closed by the time that the
-  call returns.
-- An exit releases exactly the handles that the program owns. It returns the id of each endpoint
-  that it closed, once.
-- `ready_handles` has exactly the program's handles with which `receive` would give a message or the
-  notice, and `ready_programs` has exactly the programs that own one. Both are in the order given
-  above, with no repeats.
-- A new handle gets the owner that's described above, and keeps it until it's given away or
-  released. `give` changes nothing but that one handle's owner, and `owner` is right.
-- A new program owns nothing, and equals no earlier one. It runs until it exits, and then it owns
-  nothing and never runs again.
-- Messages arrive once each, in the order sent, with their bodies and endpoints. An endpoint that
-  stays open loses none but an update that's replaced, and a closed one keeps none.
-- An update replaces the newest message in its own queue exactly when that's an update whose
-  endpoints all have handles, and it returns whether it did. It ends up at the back of that queue,
-  and no other message moves. So an ordinary message is never replaced.
-- An endpoint that could be obtained before an update can still be obtained after it.
+**Proved,** for any sequence of calls. Most of the claims are in lostmail.stet and programs.stet,
+and rules.stet defines their terms. An endpoint is *obtainable* from a handle if the handle holds
+it, or if receiving would lead from the handle to it, in any number of steps.
+
+Closing:
+- `collect` leaves open exactly the endpoints that are obtainable from some handle, and returns the
+  ids of those that it closed.
+- `release` and `exit` never close an endpoint that's obtainable from a handle that they don't
+  release. Only these three calls close anything.
+- An endpoint's holders are its handles plus its copies in unread messages. One with no holders is
+  closed by the time that the call returns.
+- A collection searches an endpoint's queue only if all of that endpoint's holders are in transit.
+  `examined` is never more than the number of such endpoints in the office.
+
+Mail:
+- Messages arrive once each, in the order sent, with their bodies and endpoints. An open endpoint
+  loses no message, apart from an update that's replaced. A closed one keeps none.
 - `receive` gives the notice exactly when the partner has closed, the queue is empty, and that
-  endpoint hasn't had it yet.
-- A collection only starts a search on the queue of an endpoint whose holders are all in transit,
-  and `examined` is never more than the number of those. That it looks at the others in no other
-  way, except to tell and wake a closed endpoint's peer, is only tested.
+  endpoint hasn't had the notice yet.
+- An update replaces the newest message in its queue exactly when that message is an update too, and
+  some handle holds each endpoint enclosed in it. The call returns whether it replaced one.
+- An update ends up at the back of its queue, and no other message moves. An ordinary message is
+  never replaced.
+- An endpoint that was obtainable before an update is still obtainable from some handle after it.
+  That may be only the sender's: the reader doesn't get the endpoints in an update that's replaced.
+
+Handles and programs:
 - A handle holds the same endpoint until it's released, and never works again afterward. No handle
   exists but those that the calls return.
-- An endpoint's holders are its handles plus its copies in unread messages. `status` and
-  `open_count` are right. Ids count up from 0, so a new endpoint gets one that no other has had.
-- A call is refused exactly when one of its handles isn't held, its program isn't running here, or
-  it's a send or an update and the partner has closed. The reasons come in the order given above. A
-  refused call changes nothing in the office.
+- `status`, `owner` and `open_count` are right. Ids count up from 0, and are never reused.
+- A new channel's handles have no owner. A duplicated or received handle gets the owner of the one
+  that the call was made with. Only `give` changes a held handle's owner, and it changes nothing
+  else.
+- A new program owns nothing, and equals no earlier one. It runs until it exits, and then it owns
+  nothing and never runs again.
+- An exit releases exactly the handles that the program owns. It returns the id of each endpoint
+  that it closed, once.
+- `ready_handles` lists exactly the program's handles that would receive a message or the notice, by
+  rising endpoint id. `ready_programs` lists exactly the programs that own such a handle, in the
+  order that they were started. Neither has repeats.
+
+Refusals and limits:
+- A call is refused exactly when one of its handles is foreign or released, its program is foreign
+  or has exited, or it sends to a partner that has closed. The reasons come in the order given
+  above. A refused call changes nothing in the office.
 - An office keeps the number that it was made with. A call fails with `ForeignHandle` exactly when
-  one of its handles has another number, whatever else is wrong with the call. So a handle, held or
-  released, is refused by every office with another number, and is never foreign to its own.
+  one of its handles has another number, whatever else is wrong with the call.
 - Room for endpoints, handles, messages and programs is only added when none is free. A closed
-  endpoint's slot is free once its partner has closed too, and a program's once it has exited.
+  endpoint's room is free once its partner has closed too, and a program's once it has exited.
 - Every call ends, and none panics, unless 2^63 endpoints have been opened, 2^63 handles released or
   2^63 programs started.
 
 **Where the proofs stop:**
-- They're checked with Int and Text as the body. They leave out running out of memory, and any
+- They count every handle that hasn't been released, even one that you've lost, or that was in the
+  body of a dropped message. So its endpoint stays open, though no program could use it.
+- They're checked with Int and Text as the body. They don't cover running out of memory, or any
   cleanup that a body runs when it's dropped.
 - A handle or a program from another office with the same number can't corrupt this one, but it may
   be taken for one of its own.
-- `stet add` says that the package has 69 unproved guards, since it doesn't use the claims. Those
-  tests are still made at run time, but only the one on 2^63 can fail. lostmail.stet says why it has
-  no `must only panic explicitly`.
+- `stet add` says that the package has 69 unproved guards, which are checks at run time that could
+  panic. It counts them without using the claims, which show that only the one on 2^63 can fail.
+  lostmail.stet says why it has no `must only panic explicitly`.
 
 **Only tested:**
-- How long calls take. That includes a collection spending no time on endpoints that no suspect
-  leads to. One test booby-traps 10,000 others, and another times collections among a million.
-  Others time lists, exits and wake-ups among half a million programs or handles, and updates behind
-  a million messages.
+- That a collection spends no time on endpoints that no suspect leads to, except to tell and wake
+  the peers of those that it closes. One test has 10,000 others that panic if they're searched, and
+  another times collections among a million.
+- How long calls take. Tests time lists, exits and wake-ups among half a million programs or
+  handles, and updates behind a million messages.
 - That a run of updates that replace one another takes the room of one.
 - That the record of who owns what reuses its memory, and takes none if no handle has an owner.
 - That `examined` is the real number of queues searched.
