@@ -1,7 +1,9 @@
 // A tiling desktop, whose compositor has a channel to each window. Two windows are each sent a copy
 // of the other's endpoint, and exit before they've read it.
 
-import lostmail { Handle, PostOffice, Program }
+import lostmail {
+  ExitedProgram, ForeignHandle, ForeignProgram, Handle, PostOffice, Program, ReleasedHandle,
+}
 
 type Desktop { office: PostOffice<Text>, compositor: Program, names: Map<Program, Text> }
 
@@ -23,8 +25,9 @@ fn Desktop.open_window(edit self, name: Str) -> Window {
   Window { program, own_end, compositor_end }
 }
 
-// Serves whichever programs are ready, until none is. It never looks at an idle one.
-fn Desktop.serve(edit self) {
+// Serves whichever programs are ready, until none is. It never looks at an idle one. It can only
+// fail by a mistake of its own. A window may exit at any time, so PartnerClosed isn't on the list.
+fn Desktop.serve(edit self) fails ExitedProgram | ForeignHandle | ForeignProgram | ReleasedHandle {
   loop {
     ready = @office.ready_programs()
     if ready.is_empty() { return }

@@ -45,3 +45,98 @@ test "a reply to a window that has gone is dropped, and serving goes on" {
   ]
   expect desktop.office.open_count == 2
 }
+
+type WindowNumber = Int where 0 <= it < 3
+type Side = window | compositor
+
+// A step that names a window that has exited does nothing.
+type Step = send(WindowNumber, Side, is_question: Bool) | exit(WindowNumber) | collect | serve
+
+// The bodies that are waiting at one end of a channel, and the lines that its owner should have
+// printed so far.
+data Inbox { waiting: List<Text> = [], shown: List<Text> = [] }
+
+fn Inbox.expect_served(edit self, partner_sent: [Text]) {
+  for body in @waiting { @shown.push("got \"{body}\"") }
+  for body in partner_sent {
+    if body == "what time is it?" { @shown.push("got \"it's noon\"") }
+  }
+
+  @waiting.clear()
+}
+
+data Channel {
+  window: Window,
+  is_running: Bool = true,
+  at_window: Inbox = Inbox {},
+  at_compositor: Inbox = Inbox {},
+}
+
+// A desktop with three windows, beside what each end of their channels should get.
+data Session { desktop: Desktop, channels: List<Channel>, printed: List<Text> = [] }
+
+fn Session.new() -> Session {
+  var desktop = Desktop()
+  channels = List.filled_by(3, _ => Channel { window: desktop.open_window("window") })
+  Session { desktop, channels }
+}
+
+fn Session.send(edit self, number: WindowNumber, from: Side, body: Str) {
+  edit channel = @channels[number]
+  if not channel.is_running { return }
+  match from {
+    :window => {
+      @desktop.office.send(channel.window.own_end, body)
+      channel.at_compositor.waiting.push(body)
+    }
+    :compositor => {
+      @desktop.office.send(channel.window.compositor_end, body)
+      channel.at_window.waiting.push(body)
+    }
+  }
+}
+
+fn Session.exit(edit self, number: WindowNumber) {
+  if not @channels[number].is_running { return }
+  @desktop.exit(@channels[number].window)
+  @channels[number].is_running = false
+  @channels[number].at_window.waiting.clear()
+}
+
+fn Session.serve(edit self) {
+  @printed.extend(serve_and_record(edit @desktop))
+  for edit channel in @channels {
+    from_window = copy channel.at_compositor.waiting
+    channel.at_compositor.expect_served(channel.at_window.waiting)
+    if channel.is_running { channel.at_window.expect_served(from_window) }
+  }
+}
+
+fn Session.printed_by(self, reader: Str, endpoint: Int) -> List<Text> {
+  prefix = "{reader}, on endpoint {endpoint}: "
+  @printed.filter_map(line => line.strip_prefix(prefix).map(rest => "{rest}"))
+}
+
+test "whenever windows exit, all other mail is served, and each exit gives one notice" (
+  steps: List<Step>,
+) {
+  var session = Session()
+  for at, step in steps + [:serve, :collect, :serve] {
+    match step {
+      :send(number, from, is_question) =>
+        session.send(number, from, if is_question { "what time is it?" } else { "hello {at}" })
+      :exit(number) => session.exit(number)
+      :collect => session.desktop.collect()
+      :serve => session.serve()
+    }
+  }
+
+  for number, channel in session.channels {
+    var shown = copy channel.at_compositor.shown
+    if not channel.is_running { shown.push("the other end has closed") }
+    expect session.printed_by("compositor", 2 * number) == shown
+    expect session.printed_by("window", 2 * number + 1) == channel.at_window.shown
+  }
+
+  expect session.desktop.office.open_count == 2 * session.channels.count(each => each.is_running)
+}
