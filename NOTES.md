@@ -35,6 +35,8 @@
 13. An exited program owns nothing, and never runs again.
 14. An update is only ever replaced by a later one in the same queue, so a reader always gets the
     latest.
+15. Whenever a window exits, the demo goes on serving the others, and the compositor gets exactly
+    one notice once that window's endpoint has closed.
 
 ## Other rules
 - Handles that belong to different numbers are never equal, and nor are programs.
@@ -56,3 +58,4 @@
 - An update replaces the newest unread message in its queue if that's an update too, and a handle
   holds each endpoint in it. The stale one's body and copies are dropped at once.
 - An update replaces one message at most. A stale one that was passed over is never replaced later.
+- The demo drops a reply to a window that has gone, and hides no other failure.

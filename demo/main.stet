@@ -2,7 +2,8 @@
 // of the other's endpoint, and exit before they've read it.
 
 import lostmail {
-  ExitedProgram, ForeignHandle, ForeignProgram, Handle, PostOffice, Program, ReleasedHandle,
+  ExitedProgram, ForeignHandle, ForeignProgram, Handle, PartnerClosed, PostOffice, Program,
+  ReleasedHandle,
 }
 
 type Desktop { office: PostOffice<Text>, compositor: Program, names: Map<Program, Text> }
@@ -43,7 +44,7 @@ fn Desktop.read_one(edit self, program: Program, handle: Handle) {
     // Any handles that came with it are now the program's, and go when it exits.
     :message(body, _) => {
       Console.print("{reader}: got \"{body}\"")
-      if body == "what time is it?" { @office.send(handle, "it's noon") }
+      if body == "what time is it?" { @reply(handle, "it's noon") }
     }
     :partner_closed => {
       Console.print("{reader}: the other end has closed")
@@ -51,6 +52,11 @@ fn Desktop.read_one(edit self, program: Program, handle: Handle) {
     }
     :empty => {}  // Another handle to the same endpoint got there first.
   }
+}
+
+// Whoever asked may have gone since. Then the reply is dropped, and the notice is still to come.
+fn Desktop.reply(edit self, handle: Handle, body: Str) {
+  @office.send(handle, body) catch PartnerClosed {} {}
 }
 
 fn Desktop.exit(edit self, window: Window) {

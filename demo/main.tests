@@ -46,6 +46,15 @@ test "a reply to a window that has gone is dropped, and serving goes on" {
   expect desktop.office.open_count == 2
 }
 
+test "a reply hides no other failure" {
+  var (desktop, clock, _) = clock_and_editor()
+  desktop.exit(clock)
+  expect desktop.reply(clock.own_end, "it's noon") fails ReleasedHandle {}
+
+  var other = PostOffice<Text>.new(1)
+  expect desktop.reply(other.open_channel().0, "it's noon") fails ForeignHandle {}
+}
+
 type WindowNumber = Int where 0 <= it < 3
 type Side = window | compositor
 
