@@ -6,18 +6,18 @@ import lostmail {
   ReleasedHandle,
 }
 
-type Desktop { office: PostOffice<Text>, compositor: Program, names: Map<Program, Text> }
+pub type Desktop { pub office: PostOffice<Text>, compositor: Program, names: Map<Program, Text> }
 
 // `own_end` is the window's handle, and `compositor_end` is the compositor's.
-data Window { program: Program, own_end: Handle, compositor_end: Handle }
+pub data Window { program: Program, own_end: Handle, compositor_end: Handle }
 
-fn Desktop.new() -> Desktop {
+pub fn Desktop.new() -> Desktop {
   var office = PostOffice<Text>.new()
   compositor = office.start_program()
   Desktop { office, compositor, names: Map.of_pairs([(compositor, "compositor")]) }
 }
 
-fn Desktop.open_window(edit self, name: Str) -> Window {
+pub fn Desktop.open_window(edit self, name: Str) -> Window {
   program = @office.start_program()
   @names[program] = name
   (compositor_end, own_end) = @office.open_channel()
@@ -28,7 +28,8 @@ fn Desktop.open_window(edit self, name: Str) -> Window {
 
 // Serves whichever programs are ready, until none is. It never looks at an idle one. It can only
 // fail by a mistake of its own. A window may exit at any time, so PartnerClosed isn't on the list.
-fn Desktop.serve(edit self) fails ExitedProgram | ForeignHandle | ForeignProgram | ReleasedHandle {
+pub fn Desktop.serve(edit self)
+    fails ExitedProgram | ForeignHandle | ForeignProgram | ReleasedHandle {
   loop {
     ready = @office.ready_programs()
     if ready.is_empty() { return }

@@ -55,6 +55,16 @@ test "a reply hides no other failure" {
   expect desktop.reply(other.open_channel().0, "it's noon") fails ForeignHandle {}
 }
 
+test "an endpoint that the compositor has no use for closes once its message is served" {
+  var (desktop, _, editor) = clock_and_editor()
+  (b1, b2) = desktop.office.open_channel()
+  desktop.office.send(editor.own_end, "here", [b2])
+  desktop.office.release(b2)
+  expect serve_and_record(edit desktop) == ["compositor, on endpoint 2: got \"here\""]
+  expect desktop.office.receive(b1) == :partner_closed
+  expect desktop.office.receive(b1) == :empty
+}
+
 type WindowNumber = Int where 0 <= it < 3
 type Side = window | compositor
 

@@ -2,6 +2,7 @@
 // job took.
 
 import lostmail { Collection, Handle, PostOffice, Program }
+import /demo/main { Desktop, Window }
 
 const million = 1_000_000
 
@@ -256,6 +257,42 @@ fn updates_behind_a_long_queue() {
   insist(office.status(inbox).in_transit == 0, "that its copies go with it")
 }
 
+// Stands in for the console, and counts the requests that the demo's compositor shows.
+type RequestCounter { count: Int = 0 }
+
+RequestCounter is Console {
+  forward line
+
+  fn print(edit self, line: Str) {
+    if line == "compositor, on endpoint 2: got \"request\"" { @count += 1 }
+  }
+}
+
+// Each request encloses b1, which then becomes ready and stops being ready.
+fn request(edit desktop: Desktop, editor: Window, b1: Handle, b2: Handle) {
+  desktop.office.send(editor.own_end, "request", [b1])
+  var counter = RequestCounter {}
+  with Console = edit counter { desktop.serve() }
+  insist(counter.count == 1, "that the compositor gets each request")
+  desktop.office.send(b2, "answer")
+  insist(desktop.office.receive(b1) == :message("answer", []), "each answer")
+}
+
+fn requests_to_the_demo() {
+  var desktop = Desktop()
+  _ = desktop.open_window("clock")
+  editor = desktop.open_window("editor")
+  (b1, b2) = desktop.office.open_channel()
+  early = time_rounds(() => request(edit desktop, editor, b1, b2))
+  timed("have the demo serve 40,000 requests that enclose one endpoint", () => {
+    for _ in 0..40_000 { request(edit desktop, editor, b1, b2) }
+  })
+
+  late = time_rounds(() => request(edit desktop, editor, b1, b2))
+  insist(late < early * 10, "that earlier requests don't slow the demo")
+  insist(desktop.office.status(b1).holders == 1, "that the demo keeps no handle")
+}
+
 fn main() {
   small_loops_in_a_crowd()
   long_loop()
@@ -267,4 +304,5 @@ fn main() {
   exit_with_long_chain()
   hung_window()
   updates_behind_a_long_queue()
+  requests_to_the_demo()
 }
