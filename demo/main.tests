@@ -68,8 +68,11 @@ test "an endpoint that the compositor has no use for closes once its message is 
 type WindowNumber = Int where 0 <= it < 3
 type Side = window | compositor
 
-// A step that names a window that has exited does nothing.
-type Step = send(WindowNumber, Side, is_question: Bool) | exit(WindowNumber) | collect | serve
+// One end of a window's channel.
+data End { number: WindowNumber, side: Side }
+
+// Once a window has exited, its channel is neither sent on nor enclosed.
+type Step = send(End, is_question: Bool, enclosed: List<End>) | exit(WindowNumber) | collect | serve
 
 // The bodies that are waiting at one end of a channel, and the lines that its owner should have
 // printed so far.
@@ -100,19 +103,19 @@ fn Session.new() -> Session {
   Session { desktop, channels }
 }
 
-fn Session.send(edit self, number: WindowNumber, from: Side, body: Str) {
-  edit channel = @channels[number]
-  if not channel.is_running { return }
-  match from {
-    :window => {
-      @desktop.office.send(channel.window.own_end, body)
-      channel.at_compositor.waiting.push(body)
-    }
-    :compositor => {
-      @desktop.office.send(channel.window.compositor_end, body)
-      channel.at_window.waiting.push(body)
-    }
-  }
+// Returns none if the window has exited.
+fn Session.handle_to(self, end: End) -> Handle? {
+  Channel { window, is_running, .. } = @channels[end.number]
+  if not is_running { return none }
+  if end.side is :window { window.own_end } else { window.compositor_end }
+}
+
+fn Session.send(edit self, from: End, body: Str, enclosed: [End]) {
+  handle = @handle_to(from) else return
+  @desktop.office.send(handle, body, enclosed.filter_map(end => @handle_to(end)))
+  edit channel = @channels[from.number]
+  edit inbox = if from.side is :window { channel.at_compositor } else { channel.at_window }
+  inbox.waiting.push(body)
 }
 
 fn Session.exit(edit self, number: WindowNumber) {
@@ -129,6 +132,15 @@ fn Session.serve(edit self) {
     channel.at_compositor.expect_served(channel.at_window.waiting)
     if channel.is_running { channel.at_window.expect_served(from_window) }
   }
+
+  // Whatever arrived, each end is left with just the handle that it was opened with.
+  for Channel { window, is_running, .. } in @channels {
+    if not is_running { continue }
+    for handle in [window.own_end, window.compositor_end] {
+      status = @desktop.office.status(handle)
+      expect status.holders - status.in_transit == 1
+    }
+  }
 }
 
 fn Session.printed_by(self, reader: Str, endpoint: Int) -> List<Text> {
@@ -136,14 +148,14 @@ fn Session.printed_by(self, reader: Str, endpoint: Int) -> List<Text> {
   @printed.filter_map(line => line.strip_prefix(prefix).map(rest => "{rest}"))
 }
 
-test "whenever windows exit, all other mail is served, and each exit gives one notice" (
+test "all mail is served, no handle that arrives is kept, and each exit gives one notice" (
   steps: List<Step>,
 ) {
   var session = Session()
   for at, step in steps + [:serve, :collect, :serve] {
     match step {
-      :send(number, from, is_question) =>
-        session.send(number, from, if is_question { "what time is it?" } else { "hello {at}" })
+      :send(from, is_question, enclosed) =>
+        session.send(from, if is_question { "what time is it?" } else { "hello {at}" }, enclosed)
       :exit(number) => session.exit(number)
       :collect => session.desktop.collect()
       :serve => session.serve()
