@@ -59,3 +59,4 @@
   holds each endpoint in it. The stale one's body and copies are dropped at once.
 - An update replaces one message at most. A stale one that was passed over is never replaced later.
 - The demo drops a reply to a window that has gone, and hides no other failure.
+- Once the demo has served a message, it keeps no handle that came with it.

@@ -128,8 +128,20 @@ order is `ForeignHandle`, `ForeignProgram`, `ReleasedHandle` and `ExitedProgram`
 to the same endpoint may have taken the mail, so expect `:empty`. If serving one program can make
 another exit, or can release or give away a handle, the rest of the list may still name those.
 
-demo/main.stet simulates a small desktop, with a loop that serves whichever programs are ready. Two
-of its windows strand each other.
+**In a long-running program, release the handles that came with a message once you've served it,**
+unless you have a use for them. Don't leave them for the exit. Each one that you keep has a cost:
+- Its endpoint stays open, with its unread mail, so the peer is never told.
+- It's listed as ready whenever that endpoint has mail, so your loop may take a message or a notice
+  that was meant for another holder.
+- It takes memory, and is visited each time that its endpoint becomes ready or stops being ready. So
+  if every request encloses the same reply endpoint, the time grows with the square of their number:
+  10,000 take 0.7 s and 40,000 take 11 s, against 10 ms if the handles are released.
+
+**Whoever asked may have gone by the time that you reply.** Catch `PartnerClosed` from that send,
+and no other failure, and go on serving. The notice still comes, after their last message.
+
+demo/main.stet simulates a small desktop, with a loop that serves whichever programs are ready, and
+does both of those things. Two of its windows strand each other.
 
 ## Running several offices
 Give each office its own number. Every handle and program belongs to the number of the office that

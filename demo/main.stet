@@ -42,10 +42,12 @@ pub fn Desktop.serve(edit self)
 fn Desktop.read_one(edit self, program: Program, handle: Handle) {
   reader = "{@names[program]}, on endpoint {Int(@office.status(handle).id)}"
   match @office.receive(handle) {
-    // Any handles that came with it are now the program's, and go when it exits.
-    :message(body, _) => {
+    :message(body, arrived) => {
       Console.print("{reader}: got \"{body}\"")
       if body == "what time is it?" { @reply(handle, "it's noon") }
+
+      // These are now the program's, and would keep their endpoints open until it exits.
+      for each in arrived { @office.release(each) }
     }
     :partner_closed => {
       Console.print("{reader}: the other end has closed")
