@@ -1,0 +1,94 @@
+#!/bin/sh
+# Copies README.md's examples into a new project, as a user would. Runs each as it stands, and then
+# runs their loops on other mail.
+set -eu
+
+package=$PWD
+work=$(mktemp -d)
+trap 'rm -rf "$work"' EXIT
+
+fail() {
+  echo "$1" >&2
+  cat "$work/log" >&2
+  exit 1
+}
+
+cd "$work"
+stet new user tool empty >log 2>&1 || fail "couldn't create a project"
+cd user
+stet add "$package" local/lostmail >../log 2>&1 || fail "couldn't add the package"
+
+# Each example is named for its section, as in examples/using_it.stet.
+mkdir examples
+awk '
+  /^## / { section = tolower(substr($0, 4)); gsub(/[^a-z]/, "_", section) }
+  /^```/ { file = /^```stet/ ? "examples/" section ".stet" : ""; next }
+  file { print > file }
+' "$package/README.md"
+
+output_of() {
+  case $1 in
+    using_it) echo "closed 1, the peer was told" ;;
+    updates) echo "at 2, click, at 3" ;;
+    programs) echo "redraw, closed 1, the compositor was told" ;;
+    running_several_offices) echo "the handle belongs to another office, 2 still open" ;;
+    *) echo "something that this script has yet to be told" ;;
+  esac
+}
+
+for example in examples/*.stet; do
+  name=$(basename "$example" .stet)
+  stet run "$example" >../log 2>&1 || fail "the example $name failed"
+  printed=$(awk '{ printf "%s%s", (NR > 1 ? ", " : ""), $0 }' ../log)
+  [ "$printed" = "$(output_of "$name")" ] || fail "the example $name printed something else"
+
+  # A comment beside a print shows what it prints.
+  sed -n 's|.*Console\.print(.* // ||p' "$example" | while read -r shown; do
+    case ", $printed, " in
+      *", $shown, "*) ;;
+      *) fail "the example $name didn't print \"$shown\"" ;;
+    esac
+  done
+done
+
+loop_start='^  (for|loop|while) '
+
+# An example's lines before its loop, apart from its sends. They name `office` and `compositor`.
+setup_of() {
+  awk "/$loop_start/ { exit } /^  / && !/^  office[.]send/" "examples/$1.stet"
+}
+
+# Its loop, up to the next statement of main.
+loop_of() {
+  awk "found && /^(  [^ }]|})/ { exit } /$loop_start/ { found = 1 } found" "examples/$1.stet"
+}
+
+cat >src/main.tests <<END
+import local/lostmail { Handle, PostOffice }
+
+const notice = "the compositor has gone"
+
+fn printed() -> List<Text> { Console.print.calls.map(call => call.args.t) }
+
+test "the loop under Updates shows the notice, and releases the endpoint that came before it" {
+$(setup_of updates)
+  (b1, b2) = office.open_channel()
+  office.send_update(compositor, "at 1", [b2])
+  office.release(b2)
+  office.release(compositor)
+$(loop_of updates)
+  expect printed() == ["at 1", notice]
+  expect office.receive(b1) == :partner_closed
+  expect office.receive(b1) == :empty
+}
+
+test "the loop under Programs shows the notice" {
+$(setup_of programs)
+  office.release(compositor)
+$(loop_of programs)
+  expect printed() == [notice]
+  expect office.ready_programs().is_empty()
+}
+END
+
+stet test --thorough src/main.tests >../log 2>&1 || fail "a loop went wrong"
