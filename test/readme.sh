@@ -89,6 +89,64 @@ $(loop_of programs)
   expect printed() == [notice]
   expect office.ready_programs().is_empty()
 }
+
+data Letter { is_update: Bool, endpoint_count: Int where 0 <= it <= 3 }
+
+// Sends the letters, and hands over new endpoints in them. Returns the bodies that should arrive,
+// and those endpoints' peers.
+fn post(edit office: PostOffice<Text>, from: Handle, mail: [Letter]) -> (List<Text>, List<Handle>) {
+  var bodies = List<Text>(), peers = List<Handle>()
+  for at, letter in mail {
+    channels = List.filled_by(letter.endpoint_count, _ => office.open_channel())
+    enclosed = channels.map(channel => channel.1)
+    if not letter.is_update {
+      office.send(from, "{at}", enclosed)
+    } else if office.send_update(from, "{at}", enclosed) {
+      _ = bodies.pop()
+    }
+
+    bodies.push("{at}")
+    for handle in enclosed { office.release(handle) }
+    peers.extend(channels.map(channel => channel.0))
+  }
+
+  (bodies, peers)
+}
 END
+
+# This goes for every example that has a loop, including any that's added later.
+for example in $(grep -l -E "$loop_start" examples/*.stet); do
+  name=$(basename "$example" .stet)
+  cat >>src/main.tests <<END
+
+test "the loop in $name shows all that arrives, and keeps no handle that it has no use for" (
+  mail: List<Letter>,
+  is_closed: Bool,
+) {
+$(setup_of "$name")
+  var (expected, peers) = post(edit office, compositor, mail)
+  if is_closed {
+    office.release(compositor)
+    expected.push(notice)
+  }
+
+  // A loop may leave some of the mail for its next run.
+  for _ in 0..=expected.size {
+$(loop_of "$name" | sed 's/^./  &/')
+    if printed().size >= expected.size { break }
+  }
+
+  expect printed() == expected
+  expect office.ready_programs().is_empty()
+  for peer in peers {
+    expect office.receive(peer) == :partner_closed
+    office.release(peer)
+  }
+
+  // After the notice, the loop's own handle is of no use either.
+  expect office.open_count == if is_closed { 0 } else { 2 }
+}
+END
+done
 
 stet test --thorough src/main.tests >../log 2>&1 || fail "a loop went wrong"
