@@ -37,6 +37,9 @@
     latest.
 15. Whenever a window exits, the demo goes on serving the others, and the compositor gets exactly
     one notice once that window's endpoint has closed.
+16. No loop in the demo or README.md uses up a notice unseen, or keeps a handle that it has no use
+    for. That includes the handle that received the notice.
+17. Every example in README.md runs as shown.
 
 ## Other rules
 - Handles that belong to different numbers are never equal, and nor are programs.

@@ -49,6 +49,9 @@ otherwise with `ReleasedHandle` if it's given one that was released. Both cover 
 send encloses, and come before `PartnerClosed`. A send that fails drops its body, so if you can't
 afford to lose one, first ask for the `status` of each handle.
 
+**In a loop, match all three of `receive`'s answers,** as the loops below do. One that only looks
+for `:message(body, _)` uses up the notice unseen, and loses the handles that arrive.
+
 **Don't put a handle in a body.** Only `enclosed` puts an endpoint in transit. One in a body still
 counts as held, and keeps its owner. So if it has none and that message is never read, the endpoint
 never closes. If it has one, that program's exit releases it, even after the message has been read.
@@ -69,7 +72,20 @@ fn main() {
   office.send(compositor, "click")
   office.send_update(compositor, "at 3")  // "at 2" stays, since the click is behind it.
 
-  while office.receive(window) is :message(body, _) { Console.print(body) }  // at 2, click, at 3
+  loop {
+    match office.receive(window) {
+      :message(body, arrived) => {
+        Console.print(body)  // at 2, click, at 3
+        for each in arrived { office.release(each) }
+      }
+      :partner_closed => {
+        Console.print("the compositor has gone")
+        office.release(window)  // Nothing more can arrive, so don't run the loop again.
+        break
+      }
+      :empty => break
+    }
+  }
 }
 ```
 
@@ -97,9 +113,20 @@ fn main() {
   office.give(inbox, window)
   office.send(compositor, "redraw")
 
+  // This receives once with each ready handle. One that has more waiting stays ready.
   for program in office.ready_programs() {
     for handle in office.ready_handles(program) {
-      if office.receive(handle) is :message(body, _) { Console.print(body) }  // redraw
+      match office.receive(handle) {
+        :message(body, arrived) => {
+          Console.print(body)  // redraw
+          for each in arrived { office.release(each) }
+        }
+        :partner_closed => {
+          Console.print("the compositor has gone")
+          office.release(handle)
+        }
+        :empty => {}
+      }
     }
   }
 
@@ -273,6 +300,9 @@ Refusals and limits:
 - That `release` and `exit` leave a stranded loop open until it's collected.
 - That the body of a dropped, replaced or refused message is freed at once, and has its cleanup run.
 - That another project can add the package and release with a body type of its own.
+- That the examples on this page run as shown, and that their loops and the demo's show every
+  message and notice, and keep no handle that they have no use for.
+- That the demo goes on serving when a window exits, and that earlier requests don't slow it.
 
 The tests also compare every call with a plain model, which finds the survivors by reading all the
 mail, on generated calls and on every way to queue three endpoints on one another. One runs two
