@@ -57,7 +57,6 @@
 - A send encloses a copy, and the sender keeps its own hold.
 - The holders of one peer share its one notice, which goes to whichever reads it first.
 - Collection runs when the caller asks for it, and at no other time.
-- A collection may search the same survivors again, whenever a new suspect leads to them.
 - An update replaces the newest unread message in its queue if that's an update too, and a handle
   holds each endpoint in it. The stale one's body and copies are dropped at once.
 - An update replaces one message at most. A stale one that was passed over is never replaced later.

@@ -201,10 +201,21 @@ and counts the copies that it passes. An endpoint with a copy that wasn't counte
 from outside the group, so it survives, along with all that its queue leads to. The rest are closed.
 
 So a collection's time depends only on those endpoints and their queues, and it takes next to none
-if nothing has been released since the last one. But an endpoint that survived is searched again
-each time that a new suspect leads to it. So if you nest endpoints deeply, collect after a batch of
-releases and not after each: a chain of 40,000 that's collected each time it's wrapped in one more
-takes 19 s in all.
+if nothing has been released since the last one.
+
+**Survivors are searched again, so collecting after each exit or release can take quadratic time.**
+- **When.** An endpoint that no handle holds is searched by each collection in which it's a suspect,
+  or a suspect leads to it. It becomes one anew whenever it loses a copy, as when a window exits
+  without having read it. Nothing has to be nested deeply.
+- **What it costs.** Each search passes every copy in that endpoint's queue, even copies of held
+  endpoints. Messages that enclose nothing cost nothing. Say that 40,000 windows each have an unread
+  copy of a service's endpoint, which has no handle, and 40,000 requests wait on it that each
+  enclose an endpoint. Their exits take 10 to 20 s with a collection after each, and under 10 ms
+  without. A chain of 40,000 that's collected each time it's wrapped in one more takes 19 s.
+- **`examined` doesn't show it.** It counts queues, and not the copies in them, so it's never more
+  than 1 for that service.
+- **To avoid it,** collect after a batch of exits or releases, and not after each. Or keep a handle
+  to an endpoint with a long queue until its copies have gone, since a held one is never searched.
 
 A list takes time only for what it lists and sorts. The other calls take amortized constant time for
 each message, handle and endpoint that they move or drop, however long the queue is. When an

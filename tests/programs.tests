@@ -1,7 +1,7 @@
 // Programs, the handles that they own, their wake-ups and their exits.
 
 import lostmail {
-  EndpointId, ExitedProgram, ForeignHandle, ForeignProgram, Handle, PostOffice, Program,
+  Collection, EndpointId, ExitedProgram, ForeignHandle, ForeignProgram, Handle, PostOffice, Program,
   ReleasedHandle,
 }
 
@@ -128,6 +128,50 @@ test "a loop that an exit strands stays open until it's collected" {
   collection = office.collect()
   expect numbers(collection.closed) == [1, 3] and collection.examined == 2
   expect office.ready_programs() == [p] and office.ready_handles(p) == [a1, b1]
+}
+
+// Queues `count` requests on the service that each enclose `held`, and starts as many windows,
+// which each have an unread copy of the service's endpoint.
+fn start_clients(
+  edit office: PostOffice<Text>,
+  service: Handle,
+  peer: Handle,
+  held: Handle,
+  count: Size,
+) -> List<Program> {
+  for _ in 0..count { office.send(peer, "request", [held]) }
+  List.filled_by(count, _ => {
+    window = office.start_program()
+    (to_window, inbox) = office.open_channel()
+    office.give(inbox, window)
+    office.send(to_window, "the service", [service])
+    window
+  })
+}
+
+test "one collection after a batch of exits searches a busy service once, and the last closes it" {
+  var Desktop { office, a1, a2, b1, .. } = Desktop()
+  var windows = start_clients(edit office, service: a2, peer: a1, held: b1, count: 40_000)
+  office.release(a2)
+  last = windows.pop() else panic("there are windows")
+  for window in windows { office.exit(window) }
+  expect office.collect() == Collection { closed: [], examined: 1 }
+  expect office.receive(a1) == :empty
+
+  expect numbers(office.exit(last)) == [1, 80_003]
+  expect office.receive(a1) == :partner_closed
+  expect office.receive(a1) == :empty
+}
+
+test "a collection after each exit searches a service again, unless a handle holds it" {
+  var Desktop { office, a1, a2, b1, .. } = Desktop()
+  windows = start_clients(edit office, service: a2, peer: a1, held: b1, count: 4)
+  is_held = each(false, true)
+  if not is_held { office.release(a2) }
+  for window in windows[1..] {
+    office.exit(window)
+    expect office.collect() == Collection { closed: [], examined: if is_held { 0 } else { 1 } }
+  }
 }
 
 test "a program or an endpoint that reuses another's memory is new, and is listed as the newest" {
