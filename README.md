@@ -192,6 +192,12 @@ program for its own, and so to read or close the wrong endpoint. That goes for a
 made without a number, since both have 0. It also goes for a copy of an office, which keeps its
 number, so only use a handle or a program in both if it was issued before the copy was made.
 
+**If you go back to a copy of an office, discard every handle and program that was issued since the
+copy was made.** Just forget them: don't release them, or have them exit. The copy issues the same
+ones again, so a call with an old one may read or close a new channel, or end a new program. Giving
+the office a number of its own doesn't help, since the copy has that number too. Endpoint ids are
+given out again as well.
+
 Endpoint ids count from 0 in each office, so an id doesn't say which office it's from.
 
 ## How it collects
@@ -294,7 +300,7 @@ Refusals and limits:
 - They're checked with Int and Text as the body. They don't cover running out of memory, or any
   cleanup that a body runs when it's dropped.
 - A handle or a program from another office with the same number can't corrupt this one, but it may
-  be taken for one of its own.
+  be taken for one of its own. So may one that was issued after a copy that you've gone back to.
 - `stet add` says that the package has 69 unproved guards, which are checks at run time that could
   panic. It counts them without using the claims, which show that only the one on 2^63 can fail.
   lostmail.stet says why it has no `must only panic explicitly`.

@@ -111,3 +111,20 @@ test "a copy of an office keeps its number" {
   expect c.release(b1) fails ForeignHandle {}
   expect a.open_count == 2
 }
+
+test "after going back to a copy, older handles work, and newer ones are issued again" {
+  var office = PostOffice<Text>.new(1)
+  (sender, inbox) = office.open_channel()
+  office.send(sender, "unread")
+  saved = copy office
+  abandoned_channel = office.open_channel()
+  abandoned_program = office.start_program()
+  office.release(inbox)
+
+  office = saved
+  expect office.receive(inbox) == :message("unread", [])
+
+  // This is why README.md says to discard them.
+  expect office.open_channel() == abandoned_channel
+  expect office.start_program() == abandoned_program
+}
