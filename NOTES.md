@@ -1,14 +1,7 @@
 # Notes
 
 ## Open questions about the spec
-- **May an update take away an endpoint that was handed over in the stale one?** The ticket has
-  every stale update replaced, and doesn't mention its endpoints. But if it has the only copy of
-  one, dropping it would close an endpoint that the reader could have obtained, and lose that
-  endpoint's mail, against rule 1. So a stale update stays if it encloses an endpoint that no handle
-  holds, and a run of such updates piles up. It stays even if there's another way to that endpoint,
-  or nobody can read the queue, since finding that out takes a search, whose time grows with the
-  queues. The alternative is to except updates from rule 1, and drop the copies as a closing
-  endpoint does.
+None.
 
 ## Rules that must always hold
 1. An endpoint that any program holds, or could obtain by receiving, however many steps that takes,

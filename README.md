@@ -95,9 +95,10 @@ dropped at once. Otherwise the new one goes to the back. The reader gets an upda
 message, and is woken for it in the same way.
 
 **A stale update stays if it encloses an endpoint that no handle holds.** Reading it may be the only
-way to obtain that endpoint, so the new one goes behind it, and the call returns false. If you hand
-over an endpoint in every update, and release it, they pile up as ordinary messages do. To have them
-replaced, keep your handle until you've sent the next one.
+way to obtain that endpoint, so the new one goes behind it, and the call returns false. It stays
+even if there's another way to that endpoint, or nobody can read the queue, since finding that out
+would take a search. If you hand over an endpoint in every update, and release it, they pile up as
+ordinary messages do. To have them replaced, keep your handle until you've sent the next one.
 
 ## Programs
 A program owns handles. You can ask which programs have mail, and an exit releases all that one

@@ -142,6 +142,18 @@ test "an update that has the only way to an endpoint stays, and that endpoint ke
   expect read_all(edit office, a2) == ["3"]
 }
 
+test "an update stays even if there's another way to its endpoint that has no handle" {
+  var Channels { office, a1, a2, b2, .. } = Channels()
+  office.send(a1, "first", [b2])
+  office.send_update(a1, "1", [b2])
+  office.release(b2)
+  expect not office.send_update(a1, "2")
+  expect office.send_update(a1, "3")
+  received = ["first", "1"].map(body => unwrap(edit office, a2, body))
+  expect received.map(handle => Int(office.status(handle).id)) == [3, 3]
+  expect read_all(edit office, a2) == ["3"]
+}
+
 test "one endpoint with no handle keeps an update, wherever it stands among the others" {
   var Channels { office, a1, b1, b2, .. } = Channels()
   var enclosed: List<Handle> = [b1, b1]
