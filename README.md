@@ -195,9 +195,9 @@ number, so only use a handle or a program in both if it was issued before the co
 
 **If you go back to a copy of an office, discard every handle and program that was issued since the
 copy was made.** Just forget them: don't release them, or have them exit. The copy issues the same
-ones again, so a call with an old one may read or close a new channel, or end a new program. Giving
-the office a number of its own doesn't help, since the copy has that number too. Endpoint ids are
-given out again as well.
+ones again, so a call with one from the abandoned run may read or close a new channel, or end a new
+program. Giving the office a number of its own doesn't help, since the copy has that number too.
+Endpoint ids are given out again as well.
 
 Endpoint ids count from 0 in each office, so an id doesn't say which office it's from.
 
@@ -212,8 +212,9 @@ if nothing has been released since the last one.
 
 **Survivors are searched again, so collecting after each exit or release can take quadratic time.**
 - **When.** An endpoint that no handle holds is searched by each collection in which it's a suspect,
-  or a suspect leads to it. It becomes one anew whenever it loses a copy, as when a window exits
-  without having read it. Nothing has to be nested deeply.
+  or a suspect leads to it. It becomes a suspect when its last handle is released, and again each
+  time that a copy of it is dropped, as when a window exits without having read one. Nothing has to
+  be nested deeply.
 - **What it costs.** Each search passes every copy in that endpoint's queue, even copies of held
   endpoints. Messages that enclose nothing cost nothing. Say that 40,000 windows each have an unread
   copy of a service's endpoint, which has no handle, and 40,000 requests wait on it that each
