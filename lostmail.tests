@@ -1,3 +1,5 @@
+import ./tests/helpers { hand_over, sorted_numbers, unwrap }
+
 test "messages arrive in order, at the other end" {
   var office = PostOffice<Text>.new()
   (left, right) = office.open_channel()
@@ -54,26 +56,14 @@ test "a new channel inherits nothing from the one whose memory it reuses" {
   }
 }
 
-// Sends an endpoint and gives up the sender's hold on it.
-fn PostOffice.hand_over(edit self, via: Handle, take body: Body, endpoint: Handle) {
-  @send(via, body, [endpoint])
-  @release(endpoint)
-}
-
-// Receives a message that has exactly one endpoint in it.
-fn PostOffice.unwrap(edit self, handle: Handle) -> Handle {
-  :message(_, [enclosed]) = @receive(handle) else panic("expected a message with one endpoint")
-  enclosed
-}
-
 test "an endpoint in transit stays open, and keeps getting messages" {
   var office = PostOffice<Text>.new()
   (sender, inbox) = office.open_channel()
   (peer, parcel) = office.open_channel()
-  office.hand_over(sender, "yours", parcel)
+  hand_over(edit office, sender, "yours", parcel)
   office.send(peer, "while you were away")
   expect office.receive(peer) == :empty
-  arrived = office.unwrap(inbox)
+  arrived = unwrap(edit office, inbox, "yours")
   expect office.receive(arrived) == :message("while you were away", [])
 }
 
@@ -94,9 +84,9 @@ test "a notice waits for whoever receives the peer" {
   var office = PostOffice<Text>.new()
   (sender, inbox) = office.open_channel()
   (partner, parcel) = office.open_channel()
-  office.hand_over(sender, "yours", parcel)
+  hand_over(edit office, sender, "yours", parcel)
   office.release(partner)
-  arrived = office.unwrap(inbox)
+  arrived = unwrap(edit office, inbox, "yours")
   expect office.receive(arrived) == :partner_closed
   expect office.receive(arrived) == :empty
 }
@@ -126,15 +116,13 @@ test "a refused send puts nothing in transit" {
   expect office.receive(inbox) == :empty
 }
 
-fn Collection.closed_numbers(self) -> List<Int> { @closed.map(id => Int(id)).sorted() }
-
 test "an endpoint that's queued on itself is collected, though its peer can send to it" {
   var office = PostOffice<Text>.new()
   (peer, lost) = office.open_channel()
-  office.hand_over(peer, "yourself", lost)
+  hand_over(edit office, peer, "yourself", lost)
   office.send(peer, "anyone there?")
   expect office.receive(peer) == :empty
-  expect office.collect().closed_numbers() == [1]
+  expect sorted_numbers(office.collect().closed) == [1]
   expect office.receive(peer) == :partner_closed
   expect office.collect().closed.is_empty()
   expect office.receive(peer) == :empty
@@ -145,10 +133,10 @@ test "a loop survives while one of its endpoints is held, and no longer" {
   (to_a, a) = office.open_channel()
   (to_b, b) = office.open_channel()
   office.send(to_b, "a", [a])
-  office.hand_over(to_a, "b", b)
+  hand_over(edit office, to_a, "b", b)
   expect office.collect().closed.is_empty()
   office.release(a)
-  expect office.collect().closed_numbers() == [1, 3]
+  expect sorted_numbers(office.collect().closed) == [1, 3]
   for peer in [to_a, to_b] {
     expect office.receive(peer) == :partner_closed
     expect office.receive(peer) == :empty
@@ -161,33 +149,34 @@ test "a loop survives at the end of a chain of queues, until the chain is droppe
   (to_middle, middle) = office.open_channel()
   (to_knot, knot) = office.open_channel()
   office.send(to_knot, "yourself", [knot])
-  office.hand_over(to_middle, "knot", knot)
-  office.hand_over(to_root, "middle", middle)
+  hand_over(edit office, to_middle, "knot", knot)
+  hand_over(edit office, to_root, "middle", middle)
   expect office.collect().closed.is_empty()
 
   var reader = copy office
-  expect reader.status(reader.unwrap(reader.unwrap(root))).id == EndpointId(5)
+  arrived = unwrap(edit reader, root, "middle")
+  expect reader.status(unwrap(edit reader, arrived, "knot")).id == EndpointId(5)
 
   office.release(root)
-  expect office.collect().closed_numbers() == [5]
+  expect sorted_numbers(office.collect().closed) == [5]
 }
 
 test "both ends of a channel can be stranded in each other's queues" {
   var office = PostOffice<Text>.new()
   (left, right) = office.open_channel()
   office.send(left, "me", [left])
-  office.hand_over(right, "me", right)
+  hand_over(edit office, right, "me", right)
   office.release(left)
-  expect office.collect().closed_numbers() == [0, 1]
+  expect sorted_numbers(office.collect().closed) == [0, 1]
   expect office.open_count == 0 and office.network.vacant_pairs == [0]
 }
 
 test "an id isn't reused, even after a collection has emptied the office" {
   var office = PostOffice<Text>.new()
   (peer, lost) = office.open_channel()
-  office.hand_over(peer, "yourself", lost)
+  hand_over(edit office, peer, "yourself", lost)
   office.release(peer)
-  expect office.collect().closed_numbers() == [1] and office.open_count == 0
+  expect sorted_numbers(office.collect().closed) == [1] and office.open_count == 0
   (left, right) = office.open_channel()
   expect office.status(left).id == EndpointId(2) and office.status(right).id == EndpointId(3)
 }
@@ -196,10 +185,10 @@ test "what's sent to a stranded queue goes with it, unless it's also held elsewh
   var office = PostOffice<Text>.new()
   (peer, lost) = office.open_channel()
   (kept, dragged) = office.open_channel()
-  office.hand_over(peer, "yourself", lost)
+  hand_over(edit office, peer, "yourself", lost)
   office.send(peer, "a copy", [kept])
-  office.hand_over(peer, "the only one", dragged)
-  expect office.collect().closed_numbers() == [1, 3]
+  hand_over(edit office, peer, "the only one", dragged)
+  expect sorted_numbers(office.collect().closed) == [1, 3]
   expect office.status(kept) is Status { holders: 1, in_transit: 0, is_partner_open: false, .. }
 }
 
@@ -232,9 +221,9 @@ test "an endpoint's unread messages are dropped as it closes" with Shredder = Fa
   (to_lost, lost) = office.open_channel()
   office.send(inbox, Tracked { subject: 0 })
   office.send(sender, Tracked { subject: 1 })
-  office.hand_over(sender, Tracked { subject: 2 }, nested)
+  hand_over(edit office, sender, Tracked { subject: 2 }, nested)
   office.send(to_nested, Tracked { subject: 3 })
-  office.hand_over(to_lost, Tracked { subject: 4 }, lost)
+  hand_over(edit office, to_lost, Tracked { subject: 4 }, lost)
   office.send(to_lost, Tracked { subject: 5 })
   expect Shredder.subjects.is_empty()
 
@@ -284,9 +273,9 @@ test "memory is reused, whether a message is read, dropped by a release or colle
     (sender, inbox) = office.open_channel()
     (peer, lost) = office.open_channel()
     office.send(sender, "read", [peer])
-    office.release(office.unwrap(inbox))
+    office.release(unwrap(edit office, inbox, "read"))
     office.send(sender, "dropped", [peer, lost])
-    office.hand_over(peer, "collected", lost)
+    hand_over(edit office, peer, "collected", lost)
     for handle in [inbox, sender, peer] { office.release(handle) }
     expect office.collect().closed.size == 1
 
@@ -320,8 +309,8 @@ test "an exited program's memory is reused" {
 test "a caller who starts no program needs no room for owners" {
   var office = PostOffice<Text>.new()
   (left, right) = office.open_channel()
-  office.hand_over(left, "a copy", office.duplicate(left))
-  for handle in [office.unwrap(right), left, right] { office.release(handle) }
+  hand_over(edit office, left, "a copy", office.duplicate(left))
+  for handle in [unwrap(edit office, right, "a copy"), left, right] { office.release(handle) }
   expect office.owners.capacity() == 0
 }
 
@@ -330,15 +319,15 @@ test "a collection examines just the suspects, and what's in transit behind them
   for _ in 0..5000 { _ = office.open_channel() }
   (sender, inbox) = office.open_channel()
   (first, second) = office.open_channel()
-  office.hand_over(sender, "waiting", first)
+  hand_over(edit office, sender, "waiting", first)
   expect office.collect() == Collection { closed: [], examined: 1 }
-  office.hand_over(sender, "waiting too", second)
+  hand_over(edit office, sender, "waiting too", second)
   expect office.collect() == Collection { closed: [], examined: 1 }
   expect office.collect() == Collection { closed: [], examined: 0 }
 
   // Those two survived, but they're searched again when a new suspect leads to them.
   (outer_sender, _) = office.open_channel()
-  office.hand_over(outer_sender, "both inside", inbox)
+  hand_over(edit office, outer_sender, "both inside", inbox)
   expect office.collect() == Collection { closed: [], examined: 3 }
 }
 
@@ -349,9 +338,9 @@ test "a collection never looks at an endpoint that isn't in transit" {
   (peer, lost) = office.open_channel()
   (sender, _) = office.open_channel()
   (to_waiting, waiting) = office.open_channel()
-  office.hand_over(peer, "yourself", lost)
-  office.hand_over(to_waiting, "yourself", office.duplicate(waiting))
-  office.hand_over(sender, "yours", waiting)
+  hand_over(edit office, peer, "yourself", lost)
+  hand_over(edit office, to_waiting, "yourself", office.duplicate(waiting))
+  hand_over(edit office, sender, "yours", waiting)
 
   // The rest are made to look like candidates, with queues that panic if they are read.
   for edit endpoint in office.network.endpoints {

@@ -5,6 +5,7 @@ import lostmail {
   ReleasedHandle,
 }
 import random
+import ./helpers { sorted_numbers }
 import ./model { Model }
 
 // A hold is a position in both `handles` and the model's `holds`, and a program's number is its
@@ -85,7 +86,7 @@ fn Twins.release(edit self, hold: Int) {
 fn Twins.collect(edit self) {
   only_in_transit = @model.open().count(endpoint => @model.handle_count(endpoint) == 0)
   collection = @office.collect()
-  expect collection.closed.map(id => Int(id)).sorted() == @model.collect()
+  expect sorted_numbers(collection.closed) == @model.collect()
   expect collection.closed.size <= collection.examined <= only_in_transit
 }
 
@@ -109,7 +110,7 @@ fn Twins.give(edit self, hold: Int, program: Int) {
 
 fn Twins.exit(edit self, program: Int) {
   if @model.is_running[program] {
-    expect @office.exit(@programs[program]).map(id => Int(id)).sorted() == @model.exit(program)
+    expect sorted_numbers(@office.exit(@programs[program])) == @model.exit(program)
   } else {
     expect @office.exit(@programs[program]) fails ExitedProgram {}
   }

@@ -1,6 +1,7 @@
 // What happens when a program has several offices.
 
 import lostmail { ForeignHandle, PartnerClosed, PostOffice, ReleasedHandle, Status }
+import ./helpers { unwrap }
 
 test "handles that belong to different numbers are never equal" {
   var a = PostOffice<Text>.new()
@@ -82,7 +83,7 @@ test "a duplicated or received handle belongs to its office, even once it's rele
   _ = b.open_channel()
   a3 = a.duplicate(a1)
   a.send(a1, "myself", [a1])
-  :message(_, [a4]) = a.receive(a2) else panic("expected a message with one endpoint")
+  a4 = unwrap(edit a, a2, "myself")
   for handle in [a3, a4] {
     expect b.status(handle) fails ForeignHandle {}
     expect Int(a.status(handle).id) == 0 and a.status(handle).holders == 3

@@ -1,52 +1,23 @@
 // Programs, the handles that they own, their wake-ups and their exits.
 
 import lostmail {
-  Collection, EndpointId, ExitedProgram, ForeignHandle, ForeignProgram, Handle, PostOffice, Program,
+  Collection, ExitedProgram, ForeignHandle, ForeignProgram, Handle, PostOffice, Program,
   ReleasedHandle,
 }
-
-// An office with three programs, and two channels whose endpoints have the ids 0 to 3.
-data Desktop {
-  office: PostOffice<Text>,
-  p: Program,
-  q: Program,
-  r: Program,
-  a1: Handle,
-  a2: Handle,
-  b1: Handle,
-  b2: Handle,
-}
-
-fn Desktop.new(number: Int = 0) -> Desktop {
-  var office = PostOffice<Text>.new(number)
-  p = office.start_program()
-  q = office.start_program()
-  r = office.start_program()
-  (a1, a2) = office.open_channel()
-  (b1, b2) = office.open_channel()
-  Desktop { office, p, q, r, a1, a2, b1, b2 }
-}
-
-// Receives a message that has exactly one endpoint in it.
-fn unwrap(edit office: PostOffice<Text>, handle: Handle) -> Handle {
-  :message(_, [enclosed]) =
-    office.receive(handle) else panic("expected a message with one endpoint")
-  enclosed
-}
-
-fn numbers(ids: [EndpointId]) -> List<Int> { ids.map(id => Int(id)).sorted() }
+import ./helpers { Setup, sorted_numbers, unwrap }
 
 expect "{ForeignProgram {}}" == "the program belongs to another office"
 expect "{ExitedProgram {}}" == "the program has exited"
 
 test "programs can be compared, and used as keys" {
-  Desktop { p, q, r, .. } = Desktop()
-  names = Map.of_pairs([(p, "p"), (q, "q"), (r, "r"), (Desktop(1).p, "foreign")])
+  var Setup { office, p, q, .. } = Setup()
+  r = office.start_program()
+  names = Map.of_pairs([(p, "p"), (q, "q"), (r, "r"), (Setup(1).p, "foreign")])
   expect p != q and names.size == 4 and names[q] == "q"
 }
 
 test "a duplicated or received handle gets the owner of the one that the call was made with" {
-  var Desktop { office, p, q, a1, a2, b1, b2, .. } = Desktop()
+  var Setup { office, p, q, a1, a2, b1, b2 } = Setup()
   expect office.owner(a1) is none
   for handle in [a1, b1] { office.give(handle, p) }
   office.give(a2, q)
@@ -54,7 +25,7 @@ test "a duplicated or received handle gets the owner of the one that the call wa
   expect office.owner(a3) == p
 
   office.send(a1, "take", [b1])
-  b3 = unwrap(edit office, a2)
+  b3 = unwrap(edit office, a2, "take")
   expect office.owner(b3) == q and office.owner(b1) == p
   for _ in 0..2 { office.give(a3, q) }
   expect office.owner(a3) == q and office.owner(a1) == p
@@ -66,7 +37,7 @@ test "a duplicated or received handle gets the owner of the one that the call wa
 }
 
 test "a handle doesn't get the owner of the one whose memory it reuses" {
-  var Desktop { office, p, a1, a2, .. } = Desktop()
+  var Setup { office, p, a1, a2, .. } = Setup()
   for handle in [a1, a2] {
     office.give(handle, p)
     office.release(handle)
@@ -77,7 +48,7 @@ test "a handle doesn't get the owner of the one whose memory it reuses" {
 }
 
 test "refusals go by foreign handle, foreign program, released handle and exited program" {
-  var Desktop { office, p, q, a1, b1, .. } = Desktop(1)
+  var Setup { office, p, q, a1, b1, .. } = Setup(1)
   var other = PostOffice<Text>.new(2)
   x = other.start_program()
   (x1, _) = other.open_channel()
@@ -102,19 +73,20 @@ test "refusals go by foreign handle, foreign program, released handle and exited
 }
 
 test "an exit closes what only the program held, and what only those queues held" {
-  var Desktop { office, p, q, a1, a2, b1, b2, .. } = Desktop()
+  var Setup { office, p, q, a1, a2, b1, b2 } = Setup()
   for handle in [a1, a2] { office.give(handle, p) }
   office.give(b1, q)
   office.send(a1, "unread", [b2])
   office.release(b2)
-  expect numbers(office.exit(p)) == [0, 1, 3] and office.open_count == 1
+  expect sorted_numbers(office.exit(p)) == [0, 1, 3] and office.open_count == 1
   expect office.ready_programs() == [q] and office.ready_handles(q) == [b1]
   expect office.receive(b1) == :partner_closed
   expect office.receive(b1) == :empty
 }
 
 test "a loop that an exit strands stays open until it's collected" {
-  var Desktop { office, p, q, r, a1, a2, b1, b2 } = Desktop()
+  var Setup { office, p, q, a1, a2, b1, b2 } = Setup()
+  r = office.start_program()
   for handle in [a1, b1] { office.give(handle, p) }
   office.give(a2, q)
   office.give(b2, r)
@@ -126,7 +98,7 @@ test "a loop that an exit strands stays open until it's collected" {
   expect office.exit(r).is_empty() and office.open_count == 4
   expect office.ready_programs().is_empty()
   collection = office.collect()
-  expect numbers(collection.closed) == [1, 3] and collection.examined == 2
+  expect sorted_numbers(collection.closed) == [1, 3] and collection.examined == 2
   expect office.ready_programs() == [p] and office.ready_handles(p) == [a1, b1]
 }
 
@@ -150,7 +122,7 @@ fn start_clients(
 }
 
 test "one collection after a batch of exits searches a busy service once, and the last closes it" {
-  var Desktop { office, a1, a2, b1, .. } = Desktop()
+  var Setup { office, a1, a2, b1, .. } = Setup()
   var windows = start_clients(edit office, service: a2, peer: a1, held: b1, count: 40_000)
   office.release(a2)
   last = windows.pop() else panic("there are windows")
@@ -158,13 +130,13 @@ test "one collection after a batch of exits searches a busy service once, and th
   expect office.collect() == Collection { closed: [], examined: 1 }
   expect office.receive(a1) == :empty
 
-  expect numbers(office.exit(last)) == [1, 80_003]
+  expect sorted_numbers(office.exit(last)) == [1, 80_003]
   expect office.receive(a1) == :partner_closed
   expect office.receive(a1) == :empty
 }
 
 test "a collection after each exit searches a service again, unless a handle holds it" {
-  var Desktop { office, a1, a2, b1, .. } = Desktop()
+  var Setup { office, a1, a2, b1, .. } = Setup()
   windows = start_clients(edit office, service: a2, peer: a1, held: b1, count: 4)
   is_held = each(false, true)
   if not is_held { office.release(a2) }
@@ -175,7 +147,8 @@ test "a collection after each exit searches a service again, unless a handle hol
 }
 
 test "a program or an endpoint that reuses another's memory is new, and is listed as the newest" {
-  var Desktop { office, p, r, a1, a2, b1, b2, .. } = Desktop()
+  var Setup { office, p, a1, a2, b1, b2, .. } = Setup()
+  r = office.start_program()
   office.exit(p)
   s = office.start_program()
   expect s != p
@@ -203,20 +176,20 @@ test "a handle inside a body keeps its owner, and goes with that program's exit"
   office.send(outbox, parcel)
   expect office.receive(inbox) == :message(parcel, [])
   expect office.owner(parcel) == sender
-  expect numbers(office.exit(sender)) == [3]
+  expect sorted_numbers(office.exit(sender)) == [3]
 }
 
 test "an exit wakes the peers, which stay ready until they've had their notices" {
-  var Desktop { office, p, q, a1, a2, b1, b2, .. } = Desktop()
+  var Setup { office, p, q, a1, a2, b1, b2 } = Setup()
   for handle in [a1, b1] { office.give(handle, p) }
   office.give(a2, q)
   office.send(a1, "clipboard", [b2])
   office.release(b2)
   expect office.ready_programs() == [q]
 
-  _ = unwrap(edit office, a2)
+  _ = unwrap(edit office, a2, "clipboard")
   office.send(a2, "bye")
-  expect numbers(office.exit(q)) == [1, 3]
+  expect sorted_numbers(office.exit(q)) == [1, 3]
   expect office.ready_programs() == [p] and office.ready_handles(p) == [a1, b1]
   expect office.receive(a1) == :message("bye", [])
   expect office.ready_handles(p) == [a1, b1]
@@ -225,7 +198,7 @@ test "an exit wakes the peers, which stay ready until they've had their notices"
 }
 
 test "all of an endpoint's owners wake, and all rest once any handle has read its mail" {
-  var Desktop { office, p, q, a1, a2, .. } = Desktop()
+  var Setup { office, p, q, a1, a2, .. } = Setup()
   a3 = office.duplicate(a2)
   a4 = office.duplicate(a2)
   office.give(a2, q)
@@ -243,7 +216,7 @@ test "all of an endpoint's owners wake, and all rest once any handle has read it
 }
 
 test "mail that was already waiting wakes whoever is given the handle, or receives it" {
-  var Desktop { office, p, q, a1, a2, b1, b2, .. } = Desktop()
+  var Setup { office, p, q, a1, a2, b1, b2 } = Setup()
   office.send(b1, "early")
   office.release(b1)
   office.send(a1, "parcel", [b2])
@@ -252,7 +225,7 @@ test "mail that was already waiting wakes whoever is given the handle, or receiv
 
   office.give(a2, q)
   expect office.ready_programs() == [q] and office.ready_handles(q) == [a2]
-  b3 = unwrap(edit office, a2)
+  b3 = unwrap(edit office, a2, "parcel")
   expect office.ready_programs() == [q] and office.ready_handles(q) == [b3]
   office.give(b3, p)
   expect office.ready_programs() == [p]

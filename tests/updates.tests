@@ -1,16 +1,7 @@
 // Updates, which replace a stale one at the back of the queue.
 
 import lostmail { ForeignHandle, Handle, PartnerClosed, PostOffice, ReleasedHandle, Status }
-
-// An office with two channels, whose endpoints have the ids 0 to 3.
-data Channels { office: PostOffice<Text>, a1: Handle, a2: Handle, b1: Handle, b2: Handle }
-
-fn Channels.new(number: Int = 0) -> Channels {
-  var office = PostOffice<Text>.new(number)
-  (a1, a2) = office.open_channel()
-  (b1, b2) = office.open_channel()
-  Channels { office, a1, a2, b1, b2 }
-}
+import ./helpers { Setup, sorted_numbers, unwrap }
 
 // Returns the bodies of all the messages that are waiting, none of which may have an endpoint.
 fn read_all(edit office: PostOffice<Text>, handle: Handle) -> List<Text> {
@@ -24,16 +15,8 @@ fn read_all(edit office: PostOffice<Text>, handle: Handle) -> List<Text> {
   }
 }
 
-// Receives a message that has that body, and exactly one endpoint.
-fn unwrap(edit office: PostOffice<Text>, handle: Handle, expected: Str) -> Handle {
-  :message(body, [enclosed]) =
-    office.receive(handle) else panic("expected a message with one endpoint")
-  expect body == expected
-  enclosed
-}
-
 test "an update replaces the one before it, unless that has been read" {
-  var Channels { office, a1, a2, .. } = Channels()
+  var Setup { office, a1, a2, .. } = Setup()
   expect not office.send_update(a1, "1")
   expect office.send_update(a1, "2")
   expect office.send_update(a1, "3")
@@ -43,7 +26,7 @@ test "an update replaces the one before it, unless that has been read" {
 }
 
 test "an update with an ordinary message behind it stays" {
-  var Channels { office, a1, a2, .. } = Channels()
+  var Setup { office, a1, a2, .. } = Setup()
   expect not office.send_update(a1, "1")
   office.send(a1, "click")
   expect not office.send_update(a1, "2")
@@ -53,7 +36,7 @@ test "an update with an ordinary message behind it stays" {
 }
 
 test "an update replaces one in its own queue, whichever handle sent that" {
-  var Channels { office, a1, a2, b1, b2 } = Channels()
+  var Setup { office, a1, a2, b1, b2, .. } = Setup()
   a3 = office.duplicate(a1)
   expect not office.send_update(a1, "1")
   expect not office.send_update(a2, "back")
@@ -65,8 +48,7 @@ test "an update replaces one in its own queue, whichever handle sent that" {
 }
 
 test "an update wakes its reader, and brings its endpoints" {
-  var Channels { office, a1, a2, b2, .. } = Channels()
-  p = office.start_program()
+  var Setup { office, a1, a2, b2, p, .. } = Setup()
   office.give(a2, p)
   office.send_update(a1, "1")
   expect office.send_update(a1, "2", [b2])
@@ -79,7 +61,7 @@ test "an update wakes its reader, and brings its endpoints" {
 }
 
 test "a refused update replaces nothing" {
-  var Channels { office, a1, a2, b1, .. } = Channels()
+  var Setup { office, a1, a2, b1, .. } = Setup()
   office.send_update(a1, "1")
   office.release(b1)
   expect office.send_update(a1, "2", [b1]) fails ReleasedHandle {}
@@ -91,8 +73,8 @@ test "a refused update replaces nothing" {
 }
 
 test "an update is refused for a send's reasons, in the same order" {
-  var Channels { office, a1, a2, .. } = Channels()
-  foreign = Channels(1).a1
+  var Setup { office, a1, a2, .. } = Setup()
+  foreign = Setup(1).a1
   office.release(a2)
   expect office.send_update(a1, "all three", [a2, foreign]) fails ForeignHandle {}
   expect office.send_update(a2, "two", [foreign]) fails ForeignHandle {}
@@ -102,7 +84,7 @@ test "an update is refused for a send's reasons, in the same order" {
 }
 
 test "an update is replaced while the endpoint that it waits on is in transit" {
-  var Channels { office, a1, a2, b1, b2 } = Channels()
+  var Setup { office, a1, a2, b1, b2, .. } = Setup()
   office.send(b1, "yours", [a2])
   office.release(a2)
   expect not office.send_update(a1, "1")
@@ -113,7 +95,7 @@ test "an update is replaced while the endpoint that it waits on is in transit" {
 }
 
 test "a replaced update's copies go with it, and an earlier message keeps its own" {
-  var Channels { office, a1, a2, b1, b2 } = Channels()
+  var Setup { office, a1, a2, b1, b2, .. } = Setup()
   office.send(a1, "earlier", [b2])
   office.send_update(a1, "1", [b2, a2, b2])
   expect office.send_update(a1, "2", [b1])
@@ -125,7 +107,7 @@ test "a replaced update's copies go with it, and an earlier message keeps its ow
 }
 
 test "an update that has the only way to an endpoint stays, and that endpoint keeps its mail" {
-  var Channels { office, a1, a2, b1, b2 } = Channels()
+  var Setup { office, a1, a2, b1, b2, .. } = Setup()
   office.send(b1, "unread")
 
   // A copy in its own queue would keep it open for now, but only until a collection.
@@ -143,7 +125,7 @@ test "an update that has the only way to an endpoint stays, and that endpoint ke
 }
 
 test "an update stays even if there's another way to its endpoint that has no handle" {
-  var Channels { office, a1, a2, b2, .. } = Channels()
+  var Setup { office, a1, a2, b2, .. } = Setup()
   office.send(a1, "first", [b2])
   office.send_update(a1, "1", [b2])
   office.release(b2)
@@ -155,7 +137,7 @@ test "an update stays even if there's another way to its endpoint that has no ha
 }
 
 test "one endpoint with no handle keeps an update, wherever it stands among the others" {
-  var Channels { office, a1, b1, b2, .. } = Channels()
+  var Setup { office, a1, b1, b2, .. } = Setup()
   var enclosed: List<Handle> = [b1, b1]
   enclosed.insert(each(0..=2), b2)
   office.send_update(a1, "1", enclosed)
@@ -165,7 +147,7 @@ test "one endpoint with no handle keeps an update, wherever it stands among the 
 }
 
 test "an endpoint with no handle in an earlier message doesn't keep an update" {
-  var Channels { office, a1, a2, b1, b2 } = Channels()
+  var Setup { office, a1, a2, b1, b2, .. } = Setup()
   office.send(a1, "yours", [b2])
   office.release(b2)
   office.send_update(a1, "1", [b1])
@@ -175,11 +157,11 @@ test "an endpoint with no handle in an earlier message doesn't keep an update" {
 }
 
 test "an update doesn't close the endpoint that it's sent to, though only the stale one holds it" {
-  var Channels { office, a1, a2, .. } = Channels()
+  var Setup { office, a1, a2, .. } = Setup()
   office.send_update(a1, "yourself", [a2])
   office.release(a2)
   expect not office.send_update(a1, "2")
   expect office.receive(a1) == :empty
-  expect office.collect().closed.map(id => Int(id)) == [1]
+  expect sorted_numbers(office.collect().closed) == [1]
   expect office.receive(a1) == :partner_closed
 }
