@@ -1,7 +1,7 @@
 // Which endpoints a collection closes, and how many it examines.
 
 import lostmail { Collection, EndpointId, PostOffice, Status }
-import ./helpers { hand_over, sorted_numbers, unwrap }
+import ./helpers { Setup, expect_one_notice, hand_over, sorted_numbers, unwrap }
 
 test "an endpoint that's queued on itself is collected, though its peer can send to it" {
   var office = PostOffice<Text>.new()
@@ -94,4 +94,35 @@ test "a collection examines just the suspects, and what's in transit behind them
   (outer_sender, _) = office.open_channel()
   hand_over(edit office, outer_sender, "both inside", inbox)
   expect office.collect() == Collection { closed: [], examined: 3 }
+}
+
+test "a survivor in transit gets the notice when its stranded partner is collected" {
+  var Setup { office, a1, a2, b1, b2, .. } = Setup()
+  office.send(a2, "yourself", [a1])
+  office.send(b1, "yours", [a2])
+  for handle in [a1, a2] { office.release(handle) }
+  expect office.collect() == Collection { closed: [EndpointId(0)], examined: 2 }
+  a3 = unwrap(edit office, b2, "yours")
+  expect office.status(a3).id == EndpointId(1)
+  expect_one_notice(edit office, a3)
+}
+
+test "what a stranded endpoint sent still arrives, ahead of the notice" {
+  var Setup { office, a1, a2, b1, b2, .. } = Setup()
+  office.send(a2, "bye", [b2])
+  office.send(a1, "yourself", [a2])
+  for handle in [b2, a2] { office.release(handle) }
+  expect office.collect() == Collection { closed: [EndpointId(1)], examined: 2 }
+  expect office.status(unwrap(edit office, a1, "bye")).id == EndpointId(3)
+  expect_one_notice(edit office, a1)
+  expect office.receive(b1) == :empty
+}
+
+test "an endpoint that has arrived isn't examined, and closes as soon as it's released" {
+  var Setup { office, a1, a2, b1, b2, .. } = Setup()
+  hand_over(edit office, a1, "yours", b2)
+  b3 = unwrap(edit office, a2, "yours")
+  expect office.collect() == Collection { closed: [], examined: 0 }
+  office.release(b3)
+  expect_one_notice(edit office, b1)
 }

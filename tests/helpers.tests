@@ -42,5 +42,10 @@ pub fn unwrap(edit office: PostOffice<Text>, handle: Handle, expected: Str) -> H
   enclosed
 }
 
+pub fn expect_one_notice(edit office: PostOffice<Text>, handle: Handle) {
+  expect office.receive(handle) == :partner_closed
+  expect office.receive(handle) == :empty
+}
+
 // A collection or an exit lists its ids in no particular order.
 pub fn sorted_numbers(ids: [EndpointId]) -> List<Int> { ids.map(id => Int(id)).sorted() }

@@ -1,7 +1,7 @@
 // What happens when a program has several offices.
 
-import lostmail { ForeignHandle, PartnerClosed, PostOffice, ReleasedHandle, Status }
-import ./helpers { unwrap }
+import lostmail { EndpointId, ForeignHandle, PartnerClosed, PostOffice, ReleasedHandle, Status }
+import ./helpers { Setup, unwrap }
 
 test "handles that belong to different numbers are never equal" {
   var a = PostOffice<Text>.new()
@@ -111,6 +111,21 @@ test "a copy of an office keeps its number" {
   expect c.open_count == 1
   expect c.release(b1) fails ForeignHandle {}
   expect a.open_count == 2
+}
+
+test "an exit in a copy of an office closes and wakes nothing in the original" {
+  var Setup { office, p, q, a1, a2, .. } = Setup()
+  office.give(a2, p)
+  office.give(a1, q)
+  office.send(a1, "hello")
+  var copied = copy office
+  expect copied.exit(p) == [EndpointId(1)]
+  expect copied.ready_programs() == [q] and copied.open_count == 3
+  expect copied.receive(a1) == :partner_closed
+
+  expect office.ready_programs() == [p] and office.open_count == 4
+  expect office.receive(a1) == :empty
+  expect office.receive(a2) == :message("hello", [])
 }
 
 test "after going back to a copy, older handles work, and newer ones are issued again" {

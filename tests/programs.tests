@@ -1,10 +1,10 @@
 // Programs, the handles that they own, their wake-ups and their exits.
 
 import lostmail {
-  Collection, ExitedProgram, ForeignHandle, ForeignProgram, Handle, PostOffice, Program,
+  Collection, EndpointId, ExitedProgram, ForeignHandle, ForeignProgram, Handle, PostOffice, Program,
   ReleasedHandle,
 }
-import ./helpers { Setup, sorted_numbers, unwrap }
+import ./helpers { Setup, expect_one_notice, sorted_numbers, unwrap }
 
 expect "{ForeignProgram {}}" == "the program belongs to another office"
 expect "{ExitedProgram {}}" == "the program has exited"
@@ -81,6 +81,20 @@ test "an exit closes what only the program held, and what only those queues held
   expect sorted_numbers(office.exit(p)) == [0, 1, 3] and office.open_count == 1
   expect office.ready_programs() == [q] and office.ready_handles(q) == [b1]
   expect office.receive(b1) == :partner_closed
+  expect office.receive(b1) == :empty
+}
+
+test "an exit doesn't take back an endpoint that the program sent" {
+  var Setup { office, p, q, a1, a2, b1, b2 } = Setup()
+  for handle in [a1, b2] { office.give(handle, p) }
+  office.give(a2, q)
+  office.send(a1, "gift", [b2])
+  expect office.exit(p) == [EndpointId(0)]
+  expect office.collect() == Collection { closed: [], examined: 1 }
+  expect office.ready_programs() == [q]
+  b3 = unwrap(edit office, a2, "gift")
+  expect office.status(b3).id == EndpointId(3) and office.owner(b3) == q
+  expect_one_notice(edit office, a2)
   expect office.receive(b1) == :empty
 }
 

@@ -165,3 +165,29 @@ test "an update doesn't close the endpoint that it's sent to, though only the st
   expect sorted_numbers(office.collect().closed) == [1]
   expect office.receive(a1) == :partner_closed
 }
+
+test "an update can be replaced once its endpoint has a handle again" {
+  var Setup { office, a1, a2, b2, .. } = Setup()
+  office.send(a2, "spare", [b2])
+  office.send_update(a1, "1", [b2])
+  office.release(b2)
+  b3 = unwrap(edit office, a1, "spare")
+  expect office.send_update(a1, "3")
+  expect Int(office.status(b3).id) == 3
+  expect office.status(b3) is Status { holders: 1, in_transit: 0, .. }
+  expect read_all(edit office, a2) == ["3"]
+}
+
+test "an update that was passed over stays, even once its endpoint has a handle again" {
+  var Setup { office, a1, a2, b2, .. } = Setup()
+  office.send(a2, "spare", [b2])
+  office.send_update(a1, "1", [b2])
+  office.release(b2)
+  expect not office.send_update(a1, "2")
+  b3 = unwrap(edit office, a1, "spare")
+  expect office.send_update(a1, "3")
+  expect Int(office.status(b3).id) == 3
+  expect office.status(b3) is Status { holders: 2, in_transit: 1, .. }
+  expect Int(office.status(unwrap(edit office, a2, "1")).id) == 3
+  expect read_all(edit office, a2) == ["3"]
+}
