@@ -29,38 +29,37 @@ fn Twins.duplicate(edit self, hold: Int) {
   @model.duplicate(hold)
 }
 
-fn Twins.send(edit self, hold: Int, enclosed: [Int]) {
+// Sends an ordinary message or an update. The two are refused for the same reasons.
+fn Twins.send(edit self, hold: Int, enclosed: [Int], is_update: Bool = false) {
   @sent_count += 1
-  handles = enclosed.map(each => @handles[each])
   endpoints = enclosed.filter_map(each => @model.holds[each])
   from = @model.endpoint(hold)
   if endpoints.size < enclosed.size {
-    expect @office.send(@handles[hold], @sent_count, handles) fails ReleasedHandle {}
+    expect @send_in_office(hold, enclosed, is_update) fails ReleasedHandle {}
   } else if not @model.is_partner_open(from) {
-    expect @office.send(@handles[hold], @sent_count, handles) fails PartnerClosed {}
-  } else {
-    @office.send(@handles[hold], @sent_count, handles)
-    @model.send(from, @sent_count, endpoints)
-  }
-}
-
-fn Twins.send_update(edit self, hold: Int, enclosed: [Int]) {
-  @sent_count += 1
-  handles = enclosed.map(each => @handles[each])
-  endpoints = enclosed.filter_map(each => @model.holds[each])
-  from = @model.endpoint(hold)
-  if endpoints.size < enclosed.size {
-    expect @office.send_update(@handles[hold], @sent_count, handles) fails ReleasedHandle {}
-  } else if not @model.is_partner_open(from) {
-    expect @office.send_update(@handles[hold], @sent_count, handles) fails PartnerClosed {}
-  } else {
+    expect @send_in_office(hold, enclosed, is_update) fails PartnerClosed {}
+  } else if is_update {
     stranded = @model.stranded()
-    has_replaced = @office.send_update(@handles[hold], @sent_count, handles)
+    has_replaced = @send_in_office(hold, enclosed, is_update)
     expect has_replaced == @model.send_update(from, @sent_count, endpoints)
 
     // Whatever the rule for replacing is, it mustn't put an endpoint out of reach.
     expect @model.stranded() == stranded
+  } else {
+    _ = @send_in_office(hold, enclosed, is_update)
+    @model.send(from, @sent_count, endpoints)
   }
+}
+
+// Returns whether it replaced an update.
+fn Twins.send_in_office(edit self, hold: Int, enclosed: [Int], is_update: Bool) -> Bool {
+  handles = enclosed.map(each => @handles[each])
+  if is_update {
+    return @office.send_update(@handles[hold], @sent_count, handles)
+  }
+
+  @office.send(@handles[hold], @sent_count, handles)
+  false
 }
 
 // Returns whether there was anything to receive.
@@ -219,14 +218,14 @@ fn Twins.run(edit self, step: Step) {
     }
     :enclose_any(pick, parcel) => @send(picked(holds, pick), [Int(parcel) % @handles.size])
     :update(pick, picks) => {
-      @send_update(picked(holds, pick), picks.map(each => picked(holds, each)))
+      @send(picked(holds, pick), picks.map(each => picked(holds, each)), is_update: true)
     }
     :hand_over_in_update(pick, parcel) => {
-      @send_update(picked(holds, pick), [picked(holds, parcel)])
+      @send(picked(holds, pick), [picked(holds, parcel)], is_update: true)
       @release(picked(holds, parcel))
     }
     :update_with_any(pick, parcel) => {
-      @send_update(picked(holds, pick), [Int(parcel) % @handles.size])
+      @send(picked(holds, pick), [Int(parcel) % @handles.size], is_update: true)
     }
     :receive(pick) => @receive(picked(holds, pick))
     :release(pick) => @release(picked(holds, pick))
