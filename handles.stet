@@ -1,6 +1,8 @@
-// The holds that programs have on endpoints. A slot is reused once its handle has been removed, but
-// under a new generation, so the old handle never finds anything again. Nor does a handle from
-// an office with another number.
+// The handles that an office has issued, each of which is one hold on an endpoint. Whether a
+// program owns one is recorded apart, in owners.stet.
+//
+// A slot is reused once its handle has been removed, but under a new generation, so the old handle
+// never finds anything again. Nor does a handle from an office with another number.
 
 pub type Handle {
   internal readonly office_number: Int,
@@ -58,12 +60,14 @@ pub fn Table.add(edit self, endpoint: Size) -> Handle {
 }
 
 // Whether a handle has this table's number, even if it has been removed.
-pub fn Table.owns(self, handle: Handle) -> Bool { handle.office_number == @office_number }
+pub fn Table.shares_number_with(self, handle: Handle) -> Bool {
+  handle.office_number == @office_number
+}
 
 pub fn Table.get(self, handle: Handle) -> Size? {
   claim if result is some(endpoint) { @count_for(endpoint) > 0 }
 
-  if not @owns(handle) { return none }
+  if not @shares_number_with(handle) { return none }
   slot = try @slots.get(handle.slot)
   if slot.generation == handle.generation { slot.endpoint } else { none }
 }
@@ -103,7 +107,9 @@ pub fn advance(edit serial: Int) { serial += 1 }
 
 // Whether a handle's slot has moved on to a later generation.
 pub spec fn Table.has_expired(self, handle: Handle) -> Bool {
-  @owns(handle) and handle.slot < @slots.size and handle.generation < @slots[handle.slot].generation
+  @shares_number_with(handle)
+    and handle.slot < @slots.size
+    and handle.generation < @slots[handle.slot].generation
 }
 
 // The table has gained these handles, which are all different, and is otherwise as it was.

@@ -18,8 +18,8 @@ import ./handles
 import ./queues { Cursor, Pool, Queue }
 import ./roster { Roster }
 
-// One program's hold on an endpoint. It belongs to the number of the PostOffice that issued it, and
-// an office with any other number refuses it.
+// One hold on an endpoint, which keeps it open whether or not a program owns the handle. It belongs
+// to the number of the PostOffice that issued it, and an office with any other number refuses it.
 pub type Handle = handles.Handle
 
 // Names an endpoint without holding it. Endpoints are numbered from 0 in the order that they were
@@ -258,7 +258,7 @@ pub fn PostOffice.send(edit self, handle: Handle, take body: Body, enclosed: [Ha
 
   to = @destination(handle, enclosed)
   letter = Letter { body, enclosure_count: enclosed.size, is_update: false }
-  @network.post_message(to, letter, enclosed, @handles)
+  @network.queue_message(to, letter, enclosed, @handles)
   @owners.set_ready(to, true)
 }
 
@@ -317,7 +317,7 @@ pub fn PostOffice.send_update(
   to = @destination(handle, enclosed)
   has_replaced = @network.withdraw_update(to)
   letter = Letter { body, enclosure_count: enclosed.size, is_update: true }
-  @network.post_message(to, letter, enclosed, @handles)
+  @network.queue_message(to, letter, enclosed, @handles)
   @owners.set_ready(to, true)
   prove every slot: Size {
     slot == to or @network.has_delivery(slot) == (old @network).has_delivery(slot)
@@ -355,7 +355,7 @@ fn PostOffice.destination(self, handle: Handle, enclosed: [Handle]) -> Size {
 }
 
 // Queues a letter, and a copy of the endpoint that each of those handles holds.
-fn Network.post_message(
+fn Network.queue_message(
   edit self,
   to: Size,
   take letter: Letter<Body>,
@@ -377,7 +377,7 @@ fn Network.post_message(
     and message.enclosed.size == enclosed.size
     and every at, each in enclosed { table.get(each) == message.enclosed[at] }
 
-  @post(to, letter)
+  @queue_letter(to, letter)
   spec before = self
   spec var sent = List<Size>()
   for done, each in enclosed {
@@ -542,7 +542,7 @@ fn wake_peers(edit owners: Owners, closed: [Size]) {
   }
 }
 
-// Closes every endpoint that no program could obtain, however many messages it received.
+// Closes every endpoint that can't be obtained from any handle, however many messages are received.
 pub fn PostOffice.collect(edit self) -> ignorable Collection {
   claim never panics
   claim every slot: Size { @is_open(slot) == (old self).is_obtainable(slot) }
@@ -599,5 +599,5 @@ fn PostOffice.slot_of(self, handle: Handle) -> Size {
 }
 
 fn PostOffice.refuse_foreign(self, handle: Handle) {
-  if not @handles.owns(handle) { fail ForeignHandle {} }
+  if not @handles.shares_number_with(handle) { fail ForeignHandle {} }
 }

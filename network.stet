@@ -156,7 +156,8 @@ fn Network.add_handle(edit self, slot: Size) {
   @endpoints[slot].holders += 1
 }
 
-fn Network.post(edit self, to: Size, take letter: Letter<Body>) {
+// Queues just the letter. Its enclosures have to follow, as they do in `queue_message`.
+fn Network.queue_letter(edit self, to: Size, take letter: Letter<Body>) {
   proved require @is_settled() and @is_open(to)
   claim identical(
     @letters.items,

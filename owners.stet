@@ -80,7 +80,7 @@ fn Owners.remove(edit self, handle: Size) {
   claim @owner_of(handle) is none and @keeps_all_but(old self, handle)
 
   if @owner_of(handle) is none { return }
-  if @is_ready(handle) { @rest(handle) }
+  if @is_ready(handle) { @put_to_sleep(handle) }
   @owned.remove(handle)
   @watching.remove(handle)
 }
@@ -118,7 +118,7 @@ fn Owners.switch_to(edit self, endpoint: Size, is_ready: Bool) {
 
     decreases @watching.distance(next)
 
-    if is_ready { @wake(handle) } else { @rest(handle) }
+    if is_ready { @wake(handle) } else { @put_to_sleep(handle) }
     next = @watching.next(handle)
   }
 }
@@ -132,7 +132,7 @@ fn Owners.wake(edit self, handle: Size) {
   @ready.add(handle, program)
 }
 
-fn Owners.rest(edit self, handle: Size) {
+fn Owners.put_to_sleep(edit self, handle: Size) {
   proved require @is_ready(handle)
   claim not @is_ready(handle) and @keeps_all_but(old self, handle)
 

@@ -97,7 +97,7 @@ pub spec fn PostOffice.leads_to(self, handle: Handle, slot: Size) -> Bool {
   any steps: Steps { @leads_within(handle, slot, steps.count) }
 }
 
-// Some program holds the endpoint, or could obtain it by receiving, however many steps that takes.
+// Some handle holds the endpoint, or could obtain it by receiving, however many steps that takes.
 // It doesn't matter who can send to it.
 pub spec fn PostOffice.is_obtainable(self, slot: Size) -> Bool {
   any handle: Handle { @leads_to(handle, slot) }

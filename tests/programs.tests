@@ -211,7 +211,7 @@ test "an exit wakes the peers, which stay ready until they've had their notices"
   expect office.ready_programs().is_empty()
 }
 
-test "all of an endpoint's owners wake, and all rest once any handle has read its mail" {
+test "all of an endpoint's owners wake, and all sleep once any handle has read its mail" {
   var Setup { office, p, q, a1, a2, .. } = Setup()
   a3 = office.duplicate(a2)
   a4 = office.duplicate(a2)
