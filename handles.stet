@@ -4,6 +4,8 @@
 // A slot is reused once its handle has been removed, but under a new generation, so the old handle
 // never finds anything again. Nor does a handle from an office with another number.
 
+import ./serials
+
 pub type Handle {
   internal readonly office_number: Int,
   internal readonly slot: Size,
@@ -97,13 +99,10 @@ pub fn Table.remove(edit self, handle: Handle) -> Size? {
 
   endpoint = try @get(handle)
   @slots[handle.slot].endpoint = none
-  advance(edit @slots[handle.slot].generation)
+  serials.advance(edit @slots[handle.slot].generation)
   @vacant.push(handle.slot)
   endpoint
 }
-
-// Moves on a number that's never reused. At one step a nanosecond, it overflows after 292 years.
-pub fn advance(edit serial: Int) { serial += 1 }
 
 // Whether a handle's slot has moved on to a later generation.
 pub spec fn Table.has_expired(self, handle: Handle) -> Bool {

@@ -5,7 +5,7 @@ pub module
 
 // `must only panic explicitly` can't go here. It passes, but then a user's release rejects the
 // guards in their PostOffice<Body>, since it won't use the claims for those. So each call claims
-// `never panics`, apart from `handles.advance`, which would take centuries to overflow.
+// `never panics`, apart from `serials.advance`, which would take centuries to overflow.
 must be proved
 must terminate
 
@@ -17,6 +17,7 @@ part proofs/collecting, proofs/mail, proofs/obtaining, proofs/owning, proofs/ter
 import ./handles
 import ./queues { Cursor, Pool, Queue }
 import ./roster { Roster }
+import ./serials
 
 // One hold on an endpoint, which keeps it open whether or not a program owns the handle. It belongs
 // to the number of the PostOffice that issued it, and an office with any other number refuses it.
@@ -188,7 +189,7 @@ pub fn PostOffice.new(number: Int = 0) -> PostOffice<Body> {
 
 // Returns a handle to each end of a new channel. What's sent with one is received with the other.
 pub fn PostOffice.open_channel(edit self) -> (Handle, Handle) {
-  claim never panics except [handles.advance]
+  claim never panics except [serials.advance]
   claim @has_issued(old self, [result.0, result.1]) and @open_count == old @open_count + 2
   claim @endpoint_of(result.0) is some(slot)
     and @endpoint_of(result.1) == partner(slot)
@@ -200,9 +201,9 @@ pub fn PostOffice.open_channel(edit self) -> (Handle, Handle) {
   claim @owner_of(result.0) is none and @owner_of(result.1) is none
 
   first = EndpointId(@opened_count)
-  handles.advance(edit @opened_count)
+  serials.advance(edit @opened_count)
   slot = @network.open_pair(first, EndpointId(@opened_count))
-  handles.advance(edit @opened_count)
+  serials.advance(edit @opened_count)
   @open_count += 2
   (@handles.add(slot), @handles.add(slot + 1))
 }
@@ -475,7 +476,7 @@ pub fn PostOffice.receive(edit self, handle: Handle) -> Delivery<Body>
 // Gives up a hold. If it was the endpoint's last holder, the endpoint closes at once, and so does
 // any endpoint whose last holder was in the messages that this drops.
 pub fn PostOffice.release(edit self, handle: Handle) fails ForeignHandle | ReleasedHandle {
-  claim never panics except [handles.advance]
+  claim never panics except [serials.advance]
   claim fails == not (old self).is_held(handle)
   claim (fails ForeignHandle) == (old self).is_foreign(handle)
   claim if fails { identical(self, old self) }

@@ -27,7 +27,7 @@ pub proof fn owner_is_running<Body: Owned>(office: PostOffice<Body>, handle: Han
 
 // Returns a program that owns nothing, and is equal to no other that this office has started.
 pub fn PostOffice.start_program(edit self) -> Program {
-  claim never panics except [handles.advance]
+  claim never panics except [serials.advance]
   claim @is_running(result) and @has_started(result) and not (old self).has_started(result)
   claim every other: Program {
     (other == result or @is_running(other) == (old self).is_running(other))
@@ -99,7 +99,7 @@ fn PostOffice.adopt(edit self, orphans: [Handle], owner: Size) {
 // particular order. It doesn't collect, so a loop that it strands stays open until `collect`.
 pub fn PostOffice.exit(edit self, program: Program) -> ignorable List<EndpointId>
     fails ExitedProgram | ForeignProgram {
-  claim never panics except [handles.advance]
+  claim never panics except [serials.advance]
   claim fails == not (old self).is_running(program)
   claim (fails ForeignProgram) == (old self).is_foreign_program(program)
   claim if fails { identical(self, old self) }

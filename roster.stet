@@ -1,7 +1,7 @@
 // The programs that are running. A slot is reused once its program has exited, but a serial number
 // never is, so the old program is never found again. Nor is one from an office with another number.
 
-import ./handles
+import ./serials
 
 // Serial numbers count from 0 in the order that the programs were started.
 pub type Program {
@@ -59,7 +59,7 @@ internal fn Roster.start(edit self) -> Program {
 
   slot = @vacant.pop() else @slots.size
   program = Program { office_number: @office_number, slot, serial: @started_count }
-  handles.advance(edit @started_count)
+  serials.advance(edit @started_count)
   if slot == @slots.size { @slots.push(program) } else { @slots[slot] = program }
   program
 }
