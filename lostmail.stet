@@ -65,7 +65,7 @@ pub type PostOffice<Body: Owned> {
 }
   // An endpoint is open exactly when it has a holder, and every one that's stranded can be reached
   // from a suspect.
-  claim @network.is_settled() and @network.matches_letters_but(no_slot)
+  claim @network.is_settled() and @network.matches_letters()
   claim @open_count == @network.open_total()
 
   // An endpoint's holders are its handles plus its copies in transit.
@@ -363,11 +363,11 @@ fn Network.queue_message(
   enclosed: [Handle],
   table: handles.Table,
 ) {
-  proved require @is_settled() and @matches_letters_but(no_slot) and @is_open(to)
+  proved require @is_settled() and @matches_letters() and @is_open(to)
   proved require letter.enclosure_count == enclosed.size
   proved require every each in enclosed { table.get(each) is not none }
   proved require every slot: Size { table.count_for(slot) == @handle_count(slot) }
-  claim @is_settled() and @matches_letters_but(no_slot)
+  claim @is_settled() and @matches_letters()
   claim @keeps_states(old self) and @keeps_handles(old self) and @keeps_queues_but(old self, to)
   claim @letters.items[to].size > 0
   claim every slot in old @enclosures.items[to] { @enclosures.items[to].has(slot) }
@@ -467,7 +467,7 @@ pub fn PostOffice.receive(edit self, handle: Handle) -> Delivery<Body>
   // These steps keep the proof quick, since `adopt` needs all of PostOffice's claims to hold again.
   prove @network.letters.items[slot].size == old @network.letters.items[slot].size - 1
     and enclosure_total(@network.letters.items[slot]) == @network.enclosures.items[slot].size
-  prove @network.matches_letters_but(no_slot)
+  prove @network.matches_letters()
   prove identical(@mail(slot), (old self).mail(slot)[1..])
   if @owners.owner_of(handle.slot) is some(owner) { @adopt(received, owner) }
   :message(letter.body, received)

@@ -20,6 +20,9 @@ type Endpoint {
   suspect_position: Size? = none,
 }
 
+// Every holder that isn't a copy in transit is a handle.
+fn Endpoint.has_handle(self) -> Bool { @holders > @in_transit }
+
 type Letter<Body: Owned> { body: Body, enclosure_count: Size, is_update: Bool }
 
 // This is apart from PostOffice so that a call can be made in several steps, while PostOffice's
@@ -185,7 +188,7 @@ fn Network.enclose(edit self, to: Size, sent: Size) {
 // did. One that encloses an endpoint with no handle has to stay, since reading it may be the only
 // way to obtain that endpoint. Having other copies isn't enough, as they may all be stranded.
 fn Network.withdraw_update(edit self, slot: Size) -> Bool {
-  proved require @is_settled() and @matches_letters_but(no_slot) and @is_open(slot)
+  proved require @is_settled() and @matches_letters() and @is_open(slot)
 
   spec mail = (old self).mail(slot)
 
@@ -193,7 +196,7 @@ fn Network.withdraw_update(edit self, slot: Size) -> Bool {
     == (mail.last() is some(stale)
       and stale.is_update
       and every enclosed in stale.enclosed { (old self).handle_count(enclosed) > 0 })
-  claim @is_settled() and @matches_letters_but(no_slot)
+  claim @is_settled() and @matches_letters()
   claim @keeps_states(old self) and @keeps_handles(old self) and @keeps_queues_but(old self, slot)
   claim identical(@mail(slot), mail[..mail.size - Int(result)])
   claim every enclosed in old @enclosures.items[slot] {
@@ -232,8 +235,7 @@ fn Network.newest_copies_have_handles(self, slot: Size, count: Size) -> Bool {
     invariant every at in queue.size - count..rest.passed { @handle_count(queue[at]) > 0 }
     decreases queue.size - rest.passed
 
-    proof has_copies(@enclosures.items, enclosed)
-    if @endpoints[enclosed].is_candidate() { return false }
+    if not @endpoints[enclosed].has_handle() { return false }
   }
 
   true

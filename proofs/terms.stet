@@ -162,10 +162,10 @@ spec fn Network.only_closes(self, before: Network<Body>) -> Bool {
   }
 }
 
-// Each queue has as many copies as its letters say, unless it's the one that's being changed.
-spec fn Network.matches_letters_but(self, changing: Int) -> Bool {
+// Each queue has as many copies as its letters say.
+spec fn Network.matches_letters(self) -> Bool {
   every slot in 0..@endpoints.size {
-    slot == changing or enclosure_total(@letters.items[slot]) == @enclosures.items[slot].size
+    enclosure_total(@letters.items[slot]) == @enclosures.items[slot].size
   }
 }
 
