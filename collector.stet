@@ -21,19 +21,17 @@ pub data Collection {
 // `copies_inside` counts its copies in the queues of suspects, and is 0 between collections.
 type Suspect { slot: Size, copies_inside: Size = 0 }
 
-// Also lists the slots of the endpoints that it closes, in `closed_slots`.
-fn Network.collect(edit self, edit closed_slots: List<Size>) -> Collection {
-  proved require @is_settled() and closed_slots.is_empty()
-  claim @is_settled() and @suspects.is_empty()
-  claim @only_closes(old self) and @keeps_copies(old self) and @keeps_handles(old self)
-  claim @has_closed(old self, result.closed) and @lists_closed(old self, closed_slots)
-  claim result.examined <= (old self).candidates().size
+// Leaves exactly the stranded endpoints as suspects, and returns how many endpoints it examined.
+fn Network.find_stranded(edit self) -> Size {
+  proved require @is_settled()
+  claim @keeps_states(old self) and @keeps_counts(old self) and @suspects_are_stranded()
+  claim result <= (old self).candidates().size
 
   @gather_suspects()
   proof suspects_are_few(self, old self)
   examined = @suspects.size
   @acquit_obtainable()
-  Collection { closed: @close_suspects(edit closed_slots), examined }
+  examined
 }
 
 fn Endpoint.is_candidate(self) -> Bool { @in_transit > 0 and @holders == @in_transit }
@@ -166,18 +164,19 @@ fn Network.acquit_obtainable(edit self) {
   }
 }
 
-fn Network.close_suspects(edit self, edit closed_slots: List<Size>) -> List<EndpointId> {
-  proved require closed_slots.is_empty()
+// Closes the endpoints that `find_stranded` left as suspects.
+fn Network.close_stranded(
+  edit self,
+  edit owners: Owners,
+  edit open_count: Size,
+  edit closed: ClosedIds,
+) {
   proved require every slot, endpoint in @endpoints { @is_open(slot) == (endpoint.holders > 0) }
-  proved require @worklist.is_empty()
-    and @suspects_are_candidates()
-    and @has_cleared_routes()
-    and @lists_outside_copies()
-  claim @is_settled() and @suspects.is_empty()
+  proved require @suspects_are_stranded() and @agrees_with(owners, open_count)
+  claim @is_settled() and @suspects.is_empty() and @agrees_with(owners, open_count)
   claim @only_closes(old self) and @keeps_copies(old self) and @keeps_handles(old self)
-  claim @has_closed(old self, result) and @lists_closed(old self, closed_slots)
+  claim @adds_closed(old self, old closed, closed)
 
-  var closed = List<EndpointId>()
   while @suspects.pop() is some(Suspect { slot, .. }) {
     invariant @only_closes(old self) and @keeps_copies(old self) and @keeps_handles(old self)
     invariant every each in 0..@endpoints.size {
@@ -188,36 +187,25 @@ fn Network.close_suspects(edit self, edit closed_slots: List<Size>) -> List<Endp
       }
     }
 
-    // The result lists just what has closed so far.
-    invariant @has_closed(old self, closed) and @lists_closed(old self, closed_slots)
+    invariant @agrees_with(owners, open_count) and @adds_closed(old self, old closed, closed)
     decreases @suspects.size
 
     @endpoints[slot].suspect_position = none
-    closed.push(@endpoints[slot].id)
-    closed_slots.push(slot)
-    @drop_stranded(slot)
+    @drop_stranded_copies(slot)
+    @close(slot, edit owners, edit open_count, edit closed)
   }
 
   prove every slot in 0..@endpoints.size { is_settled_at(self, slot) } by {
     settles(old self, self, slot)
   }
-
-  closed
 }
 
-// Closes a stranded endpoint. This strands nothing more, since no survivor depends on a copy in a
-// stranded queue.
-fn Network.drop_stranded(edit self, slot: Size) {
+// Drops the copies in a stranded endpoint's queue. This strands nothing more, since no survivor
+// depends on one of them.
+fn Network.drop_stranded_copies(edit self, slot: Size) {
   proved require @is_open(slot)
-  claim @only_closes(old self)
-    and @keeps_copies(old self)
-    and @keeps_handles(old self)
-    and @keeps_suspects(old self)
-  claim every each in 0..@endpoints.size {
-    @is_open(each) == ((old self).is_open(each) and each != slot)
-  }
-
-  claim @open_total() == (old self).open_total() - 1
+  claim @keeps_states(old self) and @keeps_handles(old self) and @keeps_suspects(old self)
+  claim @keeps_copies_but(old self, slot) and @enclosures.items[slot].size == 0
 
   while @take_enclosure(slot) is some(enclosed) {
     invariant @keeps_states(old self) and @keeps_handles(old self) and @keeps_suspects(old self)
@@ -226,8 +214,6 @@ fn Network.drop_stranded(edit self, slot: Size) {
 
     @endpoints[enclosed].holders -= 1
   }
-
-  @close(slot)
 }
 
 // Makes a candidate a suspect unless it's one already, and returns its position among them.

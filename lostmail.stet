@@ -58,10 +58,6 @@ pub type PostOffice<Body: Owned> {
   owners: Owners,
   opened_count: Int,
   pub readonly open_count: Size,
-
-  // The slots of the endpoints that the latest release or collection closed. It's a field so that
-  // those needn't allocate it.
-  just_closed: List<Size> = [],
 }
   // An endpoint is open exactly when it has a holder, and every one that's stranded can be reached
   // from a suspect.
@@ -493,7 +489,8 @@ pub fn PostOffice.release(edit self, handle: Handle) fails ForeignHandle | Relea
   }
 
   _ = @slot_of(handle)
-  @let_go(handle)
+  var closed = ClosedIds { is_wanted: false }
+  @let_go(handle, edit closed)
   prove every other: Handle {
     every each: Size {
       if other != handle and (old self).leads_to(other, each) { @is_open(each) }
@@ -503,8 +500,8 @@ pub fn PostOffice.release(edit self, handle: Handle) fails ForeignHandle | Relea
   }
 }
 
-// Releases a handle that's held, and leaves what that closed in `just_closed`.
-fn PostOffice.let_go(edit self, handle: Handle) {
+// Releases a handle that's held, and adds the endpoints that this closes to `closed`.
+fn PostOffice.let_go(edit self, handle: Handle, edit closed: ClosedIds) {
   proved require @is_held(handle)
   claim @was_released(handle) and not @is_held(handle)
   claim every other: Handle {
@@ -518,29 +515,11 @@ fn PostOffice.let_go(edit self, handle: Handle) {
   }
 
   claim @network.only_closes(old @network) and @network.keeps_copies(old @network)
-  claim @network.lists_closed(old @network, @just_closed)
+  claim @network.adds_closed(old @network, old closed, closed)
 
   slot = @handles.remove(handle) else never
   @owners.remove(handle.slot)
-  @just_closed.clear()
-  @network.drop_handle(slot, edit @just_closed)
-  @open_count -= @just_closed.size
-  spec asleep = @owners
-  wake_peers(edit @owners, @just_closed)
-  proof stays_mirrored(old @network, @network, asleep, @owners, @just_closed)
-}
-
-// The partner of an endpoint that has just closed has the notice waiting, unless it has closed too.
-// Then it has no handles to wake.
-fn wake_peers(edit owners: Owners, closed: [Size]) {
-  proved require owners.is_uniform() and every slot in closed { slot < Size.max_items() }
-  claim has_woken(owners, old owners, closed)
-
-  for done, slot in closed {
-    invariant has_woken(owners, old owners, closed[..done])
-
-    owners.set_ready(partner_of(slot), true)
-  }
+  @network.drop_handle(slot, edit @owners, edit @open_count, edit closed)
 }
 
 // Closes every endpoint that can't be obtained from any handle, however many messages are received.
@@ -556,11 +535,9 @@ pub fn PostOffice.collect(edit self) -> ignorable Collection {
   claim never uses queues.Pool.tail_cursor
   claim result.examined <= (old @network).candidates().size
 
-  @just_closed.clear()
-  collection = @network.collect(edit @just_closed)
-  @open_count -= collection.closed.size
-  wake_peers(edit @owners, @just_closed)
-  proof stays_mirrored(old @network, @network, old @owners, @owners, @just_closed)
+  examined = @network.find_stranded()
+  var closed = ClosedIds {}
+  @network.close_stranded(edit @owners, edit @open_count, edit closed)
   prove every slot: Size {
     if @is_open(slot) { (old self).is_obtainable(slot) }
   } by {
@@ -575,7 +552,7 @@ pub fn PostOffice.collect(edit self) -> ignorable Collection {
     survives(old self, self, handle, slot)
   }
 
-  collection
+  Collection { closed: closed.ids, examined }
 }
 
 pub fn PostOffice.status(self, handle: Handle) -> Status fails ForeignHandle | ReleasedHandle {

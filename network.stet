@@ -318,12 +318,24 @@ fn Network.deliver_enclosure(edit self, slot: Size) -> Size {
   arrived
 }
 
-// Closes each endpoint that this leaves with no holder, and lists those in `closed`.
-fn Network.drop_handle(edit self, slot: Size, edit closed: List<Size>) {
-  proved require @is_settled() and @handle_count(slot) > 0 and closed.is_empty()
+// The ids of the endpoints that a call has closed. A release doesn't want them, and so needn't
+// allocate.
+type ClosedIds { is_wanted: Bool = true, ids: List<EndpointId> = [] }
+
+// Closes each endpoint that this leaves with no holder.
+fn Network.drop_handle(
+  edit self,
+  slot: Size,
+  edit owners: Owners,
+  edit open_count: Size,
+  edit closed: ClosedIds,
+) {
+  proved require @is_settled() and @handle_count(slot) > 0 and @agrees_with(owners, open_count)
+  proved require @handle_count(slot) > 1
+    or every handle: Size { owners.endpoint_of(handle) != slot }
   claim @is_settled() and @only_closes(old self) and @keeps_copies(old self)
   claim @drops_handle(old self, slot)
-  claim @lists_closed(old self, closed)
+  claim @agrees_with(owners, open_count) and @adds_closed(old self, old closed, closed)
 
   @drop_holder(slot)
 
@@ -333,21 +345,20 @@ fn Network.drop_handle(edit self, slot: Size, edit closed: List<Size>) {
       and @lists_unheld()
       and @only_closes(old self)
       and @keeps_copies(old self)
+    invariant @agrees_with(owners, open_count) and @adds_closed(old self, old closed, closed)
     decreases @open_total()
 
-    @drop_unheld(unheld)
-    closed.push(unheld)
+    @drop_unheld_copies(unheld)
+    @close(unheld, edit owners, edit open_count, edit closed)
   }
 }
 
-// Closes an endpoint that has no holders, and drops the copies in its queue.
-fn Network.drop_unheld(edit self, unheld: Size) {
+// Drops the copies in the queue of an endpoint that has no holders.
+fn Network.drop_unheld_copies(edit self, unheld: Size) {
   proved require @is_open(unheld) and @is_tracked() and @lists_unheld_but(unheld)
-  claim @is_tracked() and @lists_unheld() and @only_closes(old self) and @keeps_copies(old self)
-  claim @keeps_handles(old self) and @open_total() == (old self).open_total() - 1
-  claim every slot: Size {
-    @is_open(slot) == ((old self).is_open(slot) and slot != unheld)
-  }
+  claim @is_tracked() and @lists_unheld_but(unheld)
+  claim @keeps_states(old self) and @keeps_handles(old self)
+  claim @keeps_copies_but(old self, unheld) and @enclosures.items[unheld].size == 0
 
   while @take_enclosure(unheld) is some(enclosed) {
     invariant @is_tracked() and @lists_unheld_but(unheld)
@@ -358,8 +369,6 @@ fn Network.drop_unheld(edit self, unheld: Size) {
 
     @drop_holder(enclosed)
   }
-
-  @close(unheld)
 }
 
 // Adds the endpoint to the worklist if this was its last holder, or to the suspects if the holders
@@ -382,16 +391,26 @@ fn Network.drop_holder(edit self, slot: Size) {
   }
 }
 
-// Drops an endpoint's unread letters, and leaves a notice for its partner if that's still open.
-fn Network.close(edit self, slot: Size) {
-  proved require @is_open(slot) and @enclosures.items[slot].size == 0
+// Does all that happens when an endpoint closes, once the copies in its queue have been dropped.
+// It's given PostOffice's fields, since the office's claims don't hold between one closing and the
+// next.
+fn Network.close(
+  edit self,
+  slot: Size,
+  edit owners: Owners,
+  edit open_count: Size,
+  edit closed: ClosedIds,
+) {
+  proved require @is_open(slot) and @enclosures.items[slot].size == 0 and @handle_count(slot) == 0
+  proved require @agrees_with(owners, open_count)
   claim not @is_open(slot) and @only_closes(old self)
   claim every other in 0..@endpoints.size {
     other == slot or @is_open(other) == (old self).is_open(other)
   }
 
   claim @keeps_suspects(old self) and @keeps_counts(old self)
-  claim @open_total() == (old self).open_total() - 1
+  claim @open_total() == (old self).open_total() - 1 and @agrees_with(owners, open_count)
+  claim if closed.is_wanted { closed.ids == old closed.ids + [@endpoints[slot].id] }
 
   while @take_letter(slot) is not none {
     invariant @keeps_states(old self) and @keeps_suspects(old self) and @keeps_counts(old self)
@@ -404,7 +423,11 @@ fn Network.close(edit self, slot: Size) {
 
   if replace(edit @endpoints[slot].state, :closed) is :connected {
     @endpoints[partner_of(slot)].state = :notice_waiting
+    owners.set_ready(partner_of(slot), true)
   } else {
     @vacant_pairs.push(min(slot, partner_of(slot)))
   }
+
+  open_count -= 1
+  if closed.is_wanted { closed.ids.push(@endpoints[slot].id) }
 }

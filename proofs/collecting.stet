@@ -83,24 +83,19 @@ spec fn Network.lists_outside_copies(self) -> Bool {
     }
 }
 
+// No suspect has a copy in an outside queue, and every other candidate can be obtained.
+spec fn Network.suspects_are_stranded(self) -> Bool {
+  @worklist.is_empty()
+    and @suspects_are_candidates()
+    and @has_cleared_routes()
+    and @lists_outside_copies()
+}
+
 // Puts an endpoint above all the others, so that a copy in any other queue gives it a route.
 spec fn Ranking.raised(self, slot: Int) -> Ranking {
   require 0 <= slot < @ranks.size
 
   Ranking { ranks: @ranks.with_item_at(slot, @next), next: @next + 1 }
-}
-
-// `ids` has an entry for each endpoint that has closed since `before`, and no others.
-spec fn Network.has_closed(self, before: Network<Body>, ids: [EndpointId]) -> Bool {
-  ids.size == before.open_total() - @open_total()
-    and (every slot, was in before.endpoints {
-      if before.is_open(slot) and not @is_open(slot) { ids.has(was.id) }
-    })
-    and every id in ids {
-      any slot, was in before.endpoints {
-        was.id == id and before.is_open(slot) and not @is_open(slot)
-      }
-    }
 }
 
 spec fn Network.candidates(self) -> [Int] {
@@ -143,10 +138,7 @@ spec fn is_settled_at<Body: Owned>(network: Network<Body>, slot: Int) -> Bool {
 // handle or a route.
 proof fn settles<Body: Owned>(before: Network<Body>, after: Network<Body>, slot: Size) {
   require slot < before.endpoints.size, after.keeps_copies(before), after.keeps_handles(before)
-  require after.ranking == before.ranking, before.worklist.is_empty()
-  require before.suspects_are_candidates(),
-    before.has_cleared_routes(),
-    before.lists_outside_copies()
+  require after.ranking == before.ranking, before.suspects_are_stranded()
   require every each, endpoint in before.endpoints {
     before.is_open(each) == (endpoint.holders > 0)
   }

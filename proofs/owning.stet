@@ -13,24 +13,19 @@ spec fn Network.is_mirrored(self, owners: Owners) -> Bool {
   }
 }
 
+// What the rest of the office records about the network is up to date.
+spec fn Network.agrees_with(self, owners: Owners, open_count: Int) -> Bool {
+  open_count == @open_total() and @is_mirrored(owners) and every handle: Size {
+    if owners.endpoint_of(handle) is some(slot) { @handle_count(slot) > 0 }
+  }
+}
+
 // An owned handle is held, watches the endpoint that it holds, and belongs to a running program.
 spec fn are_in_step(owners: Owners, table: handles.Table, roster: Roster) -> Bool {
   every handle: Size {
     if owners.owner_of(handle) is some(program) {
       roster.at(program) is not none and owners.endpoint_of(handle) == table.endpoint_at(handle)
     }
-  }
-}
-
-// The handles to these endpoints' partners are now ready, and nothing else has changed.
-spec fn has_woken(owners: Owners, before: Owners, closed: [Size]) -> Bool {
-  every handle: Size {
-    owners.owner_of(handle) == before.owner_of(handle)
-      and owners.endpoint_of(handle) == before.endpoint_of(handle)
-      and owners.is_ready(handle)
-        == (before.is_ready(handle)
-          or (before.endpoint_of(handle) is some(endpoint)
-            and any slot in closed { slot == partner(endpoint) }))
   }
 }
 
@@ -59,39 +54,5 @@ spec fn PostOffice.has_adopted(
   every handle: Handle {
     @owner_of(handle)
       == if adopted.has(handle) { @roster.at(owner) } else { before.owner_of(handle) }
-  }
-}
-
-// When endpoints close, the only open ones whose readiness can change are their partners.
-proof fn wakes_only_partners<Body: Owned>(before: Network<Body>, after: Network<Body>, slot: Size) {
-  require after.only_closes(before), after.is_open(slot)
-  claim after.has_delivery(slot)
-    == (before.has_delivery(slot)
-      or (before.is_open(partner(slot)) and not after.is_open(partner(slot))))
-}
-
-proof fn stays_mirrored<Body: Owned>(
-  before: Network<Body>,
-  after: Network<Body>,
-  asleep: Owners,
-  woken: Owners,
-  closed: [Size],
-) {
-  require after.only_closes(before), after.lists_closed(before, closed)
-  require before.is_mirrored(asleep), has_woken(woken, asleep, closed)
-  require every handle: Size {
-    if asleep.endpoint_of(handle) is some(slot) { after.is_open(slot) }
-  }
-
-  claim after.is_mirrored(woken)
-
-  prove every handle: Size {
-    if woken.endpoint_of(handle) is some(slot) {
-      woken.is_ready(handle) == after.has_delivery(slot)
-    }
-  } by {
-    slot = woken.endpoint_of(handle) else never
-    wakes_only_partners(before, after, slot)
-    prove 0 <= partner(slot) < after.endpoints.size
   }
 }

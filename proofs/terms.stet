@@ -173,11 +173,31 @@ spec fn enclosure_total<Body: Owned>(letters: [Letter<Body>]) -> Int {
   letters.sum(letter => letter.enclosure_count)
 }
 
-// `slots` has an entry for each endpoint that has closed since `before`, and no others.
-spec fn Network.lists_closed(self, before: Network<Body>, slots: [Size]) -> Bool {
-  slots.size == before.open_total() - @open_total()
-    and (every slot in slots { slot < @endpoints.size })
-    and every slot: Size {
-      slots.has(slot) == (before.is_open(slot) and not @is_open(slot))
+// `ids` has an entry for each endpoint that has closed since `before`, and no others.
+spec fn Network.has_closed(self, before: Network<Body>, ids: [EndpointId]) -> Bool {
+  ids.size == before.open_total() - @open_total()
+    and (every slot, was in before.endpoints {
+      if before.is_open(slot) and not @is_open(slot) { ids.has(was.id) }
+    })
+    and every id in ids {
+      any slot, was in before.endpoints {
+        was.id == id and before.is_open(slot) and not @is_open(slot)
+      }
+    }
+}
+
+// If ids are wanted, `closed` has those that `earlier` had, and then what has closed since
+// `before`.
+spec fn Network.adds_closed(
+  self,
+  before: Network<Body>,
+  earlier: ClosedIds,
+  closed: ClosedIds,
+) -> Bool {
+  closed.is_wanted == earlier.is_wanted
+    and if closed.is_wanted {
+      earlier.ids.size <= closed.ids.size
+        and closed.ids[..earlier.ids.size] == earlier.ids
+        and @has_closed(before, closed.ids[earlier.ids.size..])
     }
 }
