@@ -1,4 +1,4 @@
-// Finds and closes the endpoints that only one another's unread queues hold.
+// Finds the endpoints that only one another's unread queues hold. closing.stet closes them.
 //
 // An endpoint is a *candidate* if all of its holders are copies in transit. Every other open
 // endpoint has a handle, so it survives, and so does everything in its queue.
@@ -161,58 +161,6 @@ fn Network.acquit_obtainable(edit self) {
 
       @worklist.push(enclosed)
     }
-  }
-}
-
-// Closes the endpoints that `find_stranded` left as suspects.
-fn Network.close_stranded(
-  edit self,
-  edit owners: Owners,
-  edit open_count: Size,
-  edit closed: ClosedIds,
-) {
-  proved require every slot, endpoint in @endpoints { @is_open(slot) == (endpoint.holders > 0) }
-  proved require @suspects_are_stranded() and @agrees_with(owners, open_count)
-  claim @is_settled() and @suspects.is_empty() and @agrees_with(owners, open_count)
-  claim @only_closes(old self) and @keeps_copies(old self) and @keeps_handles(old self)
-  claim @adds_closed(old self, old closed, closed)
-
-  while @suspects.pop() is some(Suspect { slot, .. }) {
-    invariant @only_closes(old self) and @keeps_copies(old self) and @keeps_handles(old self)
-    invariant every each in 0..@endpoints.size {
-      if (old self).is_suspect(each) {
-        @is_open(each) == @is_suspect(each)
-      } else {
-        @is_open(each) == (old self).is_open(each) and not @is_suspect(each)
-      }
-    }
-
-    invariant @agrees_with(owners, open_count) and @adds_closed(old self, old closed, closed)
-    decreases @suspects.size
-
-    @endpoints[slot].suspect_position = none
-    @drop_stranded_copies(slot)
-    @close(slot, edit owners, edit open_count, edit closed)
-  }
-
-  prove every slot in 0..@endpoints.size { is_settled_at(self, slot) } by {
-    settles(old self, self, slot)
-  }
-}
-
-// Drops the copies in a stranded endpoint's queue. This strands nothing more, since no survivor
-// depends on one of them.
-fn Network.drop_stranded_copies(edit self, slot: Size) {
-  proved require @is_open(slot)
-  claim @keeps_states(old self) and @keeps_handles(old self) and @keeps_suspects(old self)
-  claim @keeps_copies_but(old self, slot) and @enclosures.items[slot].size == 0
-
-  while @take_enclosure(slot) is some(enclosed) {
-    invariant @keeps_states(old self) and @keeps_handles(old self) and @keeps_suspects(old self)
-    invariant @keeps_copies_but(old self, slot)
-    decreases @enclosures.items[slot].size
-
-    @endpoints[enclosed].holders -= 1
   }
 }
 

@@ -11,7 +11,7 @@ must terminate
 
 // A loop that only a claim shows to end has to be in one of these. In a module of its own, it's
 // still proved, but `stet add` tells the user that it may not terminate.
-part collector, groups, network, owners, programs, rules
+part closing, collector, groups, network, owners, programs, rules
 part proofs/collecting, proofs/mail, proofs/obtaining, proofs/owning, proofs/terms
 
 import ./handles
@@ -498,28 +498,6 @@ pub fn PostOffice.release(edit self, handle: Handle) fails ForeignHandle | Relea
   } by {
     survives(old self, self, other, each)
   }
-}
-
-// Releases a handle that's held, and adds the endpoints that this closes to `closed`.
-fn PostOffice.let_go(edit self, handle: Handle, edit closed: ClosedIds) {
-  proved require @is_held(handle)
-  claim @was_released(handle) and not @is_held(handle)
-  claim every other: Handle {
-    (other == handle or @endpoint_of(other) == (old self).endpoint_of(other))
-      and if (old self).was_released(other) { @was_released(other) }
-  }
-
-  claim @owners.owner_of(handle.slot) is none
-  claim every other: Size {
-    other == handle.slot or @owners.owner_of(other) == (old @owners).owner_of(other)
-  }
-
-  claim @network.only_closes(old @network) and @network.keeps_copies(old @network)
-  claim @network.adds_closed(old @network, old closed, closed)
-
-  slot = @handles.remove(handle) else never
-  @owners.remove(handle.slot)
-  @network.drop_handle(slot, edit @owners, edit @open_count, edit closed)
 }
 
 // Closes every endpoint that can't be obtained from any handle, however many messages are received.

@@ -317,117 +317,3 @@ fn Network.deliver_enclosure(edit self, slot: Size) -> Size {
   @acquit(arrived)
   arrived
 }
-
-// The ids of the endpoints that a call has closed. A release doesn't want them, and so needn't
-// allocate.
-type ClosedIds { is_wanted: Bool = true, ids: List<EndpointId> = [] }
-
-// Closes each endpoint that this leaves with no holder.
-fn Network.drop_handle(
-  edit self,
-  slot: Size,
-  edit owners: Owners,
-  edit open_count: Size,
-  edit closed: ClosedIds,
-) {
-  proved require @is_settled() and @handle_count(slot) > 0 and @agrees_with(owners, open_count)
-  proved require @handle_count(slot) > 1
-    or every handle: Size { owners.endpoint_of(handle) != slot }
-  claim @is_settled() and @only_closes(old self) and @keeps_copies(old self)
-  claim @drops_handle(old self, slot)
-  claim @agrees_with(owners, open_count) and @adds_closed(old self, old closed, closed)
-
-  @drop_holder(slot)
-
-  // This isn't recursive, since endpoints can be nested in one another's queues to any depth.
-  while @worklist.pop() is some(unheld) {
-    invariant @is_tracked()
-      and @lists_unheld()
-      and @only_closes(old self)
-      and @keeps_copies(old self)
-    invariant @agrees_with(owners, open_count) and @adds_closed(old self, old closed, closed)
-    decreases @open_total()
-
-    @drop_unheld_copies(unheld)
-    @close(unheld, edit owners, edit open_count, edit closed)
-  }
-}
-
-// Drops the copies in the queue of an endpoint that has no holders.
-fn Network.drop_unheld_copies(edit self, unheld: Size) {
-  proved require @is_open(unheld) and @is_tracked() and @lists_unheld_but(unheld)
-  claim @is_tracked() and @lists_unheld_but(unheld)
-  claim @keeps_states(old self) and @keeps_handles(old self)
-  claim @keeps_copies_but(old self, unheld) and @enclosures.items[unheld].size == 0
-
-  while @take_enclosure(unheld) is some(enclosed) {
-    invariant @is_tracked() and @lists_unheld_but(unheld)
-    invariant @keeps_states(old self)
-      and @keeps_handles(old self)
-      and @keeps_copies_but(old self, unheld)
-    decreases @enclosures.items[unheld].size
-
-    @drop_holder(enclosed)
-  }
-}
-
-// Adds the endpoint to the worklist if this was its last holder, or to the suspects if the holders
-// that are left are all in transit.
-fn Network.drop_holder(edit self, slot: Size) {
-  proved require @handle_count(slot) > 0 and @is_tracked_but(slot)
-  proved require @handle_count(slot) == 1 or not @is_suspect(slot)
-  claim @is_tracked()
-    and @keeps_states(old self)
-    and @adds(old self, slot, holders: -1, in_transit: 0)
-  claim @worklist
-    == if @endpoints[slot].holders == 0 { old @worklist + [slot] } else { old @worklist }
-
-  @endpoints[slot].holders -= 1
-  if @endpoints[slot].holders == 0 {
-    @acquit(slot)
-    @worklist.push(slot)
-  } else if @endpoints[slot].is_candidate() {
-    @suspect(slot)
-  }
-}
-
-// Does all that happens when an endpoint closes, once the copies in its queue have been dropped.
-// It's given PostOffice's fields, since the office's claims don't hold between one closing and the
-// next.
-fn Network.close(
-  edit self,
-  slot: Size,
-  edit owners: Owners,
-  edit open_count: Size,
-  edit closed: ClosedIds,
-) {
-  proved require @is_open(slot) and @enclosures.items[slot].size == 0 and @handle_count(slot) == 0
-  proved require @agrees_with(owners, open_count)
-  claim not @is_open(slot) and @only_closes(old self)
-  claim every other in 0..@endpoints.size {
-    other == slot or @is_open(other) == (old self).is_open(other)
-  }
-
-  claim @keeps_suspects(old self) and @keeps_counts(old self)
-  claim @open_total() == (old self).open_total() - 1 and @agrees_with(owners, open_count)
-  claim if closed.is_wanted { closed.ids == old closed.ids + [@endpoints[slot].id] }
-
-  while @take_letter(slot) is not none {
-    invariant @keeps_states(old self) and @keeps_suspects(old self) and @keeps_counts(old self)
-    invariant every other in 0..@endpoints.size {
-      other == slot or identical(@letters.items[other], old @letters.items[other])
-    }
-
-    decreases @letters.items[slot].size
-  }
-
-  if replace(edit @endpoints[slot].state, :closed) is :connected {
-    @endpoints[partner_of(slot)].state = :notice_waiting
-    owners.set_ready(partner_of(slot), true)
-  } else {
-    @vacant_pairs.push(min(slot, partner_of(slot)))
-  }
-
-  open_count -= 1
-  if closed.is_wanted { closed.ids.push(@endpoints[slot].id) }
-}

@@ -145,27 +145,6 @@ pub fn PostOffice.exit(edit self, program: Program) -> ignorable List<EndpointId
   closed
 }
 
-// Releases a program's handles one by one, and returns the endpoints that closed.
-fn PostOffice.let_go_of_all(edit self, program: Program) -> List<EndpointId> {
-  proved require @is_running(program)
-  claim every handle: Size { @owners.owner_of(handle) != program.slot }
-  claim @has_released(old self, (old @owners).handles_of(program.slot))
-  claim @network.only_closes(old @network) and @network.keeps_copies(old @network)
-  claim @network.has_closed(old @network, result)
-
-  owned = @owners.handles_of(program.slot)
-  var closed = ClosedIds {}
-  for done, slot in owned {
-    invariant @has_released(old self, owned[..done])
-    invariant @network.only_closes(old @network) and @network.keeps_copies(old @network)
-    invariant closed.is_wanted and @network.has_closed(old @network, closed.ids)
-
-    @let_go(@handles.at(slot) else never, edit closed)
-  }
-
-  closed.ids
-}
-
 // Returns the program's handles that would receive a message or the notice, by rising endpoint id.
 pub fn PostOffice.ready_handles(self, program: Program) -> List<Handle>
     fails ExitedProgram | ForeignProgram {
