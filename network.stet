@@ -159,6 +159,46 @@ fn Network.add_handle(edit self, slot: Size) {
   @endpoints[slot].holders += 1
 }
 
+// Queues a letter, and a copy of the endpoint that each of those handles holds.
+fn Network.queue_message(
+  edit self,
+  to: Size,
+  take letter: Letter<Body>,
+  enclosed: [Handle],
+  table: handles.Table,
+) {
+  proved require @is_settled() and @matches_letters() and @is_open(to)
+  proved require letter.enclosure_count == enclosed.size
+  proved require every each in enclosed { table.get(each) is not none }
+  proved require every slot: Size { table.count_for(slot) == @handle_count(slot) }
+  claim @is_settled() and @matches_letters()
+  claim @keeps_states(old self) and @keeps_handles(old self) and @keeps_queues_but(old self, to)
+  claim @letters.items[to].size > 0
+  claim every slot in old @enclosures.items[to] { @enclosures.items[to].has(slot) }
+  claim @mail(to).last() is some(message)
+    and identical(@mail(to), (old self).mail(to) + [message])
+    and identical(message.body, letter.body)
+    and message.is_update == letter.is_update
+    and message.enclosed.size == enclosed.size
+    and every at, each in enclosed { table.get(each) == message.enclosed[at] }
+
+  @queue_letter(to, letter)
+  spec before = self
+  spec var sent = List<Size>()
+  for done, each in enclosed {
+    invariant @is_settled() and @keeps_states(before) and @keeps_handles(before)
+    invariant @enclosures.items
+      == before.enclosures.items.with_item_at(to, before.enclosures.items[to] + sent)
+    invariant sent.size == done and every at in 0..done { table.get(enclosed[at]) == sent[at] }
+
+    endpoint = table.get(each) else never
+    @enclose(to, endpoint)
+    spec sent = sent + [endpoint]
+  }
+
+  proof appends_message(old @letters.items[to], old @enclosures.items[to], old letter, sent)
+}
+
 // Queues just the letter. Its enclosures have to follow, as they do in `queue_message`.
 fn Network.queue_letter(edit self, to: Size, take letter: Letter<Body>) {
   proved require @is_settled() and @is_open(to)
