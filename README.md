@@ -244,9 +244,10 @@ test/scale.stet printed these times on one core of a development machine, and pe
 | List a million ready handles | 15 ms |
 
 ## What's proved and what's tested
-**Proved,** for any sequence of calls. Most of the claims are in lostmail.stet and programs.stet,
-and rules.stet defines their terms. An endpoint is *obtainable* from a handle if the handle holds
-it, or if receiving would lead from the handle to it, in any number of steps.
+**Proved,** for any sequence of calls. Most of the claims are in office.stet, channels.stet,
+mail.stet and programs.stet, and rules.stet defines their terms. An endpoint is *obtainable* from a
+handle if the handle holds it, or if receiving would lead from the handle to it, in any number of
+steps.
 
 Closing:
 - `collect` leaves open exactly the endpoints that are obtainable from some handle, and returns the

@@ -10,14 +10,6 @@
 
 part of lostmail
 
-pub data Collection {
-  // The endpoints that were stranded, in no particular order.
-  closed: List<EndpointId>,
-
-  // How many endpoints had their queues searched. Each of them was in transit and had no handle.
-  examined: Size,
-}
-
 // `copies_inside` counts its copies in the queues of suspects, and is 0 between collections.
 type Suspect { slot: Size, copies_inside: Size = 0 }
 
