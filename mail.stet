@@ -9,32 +9,16 @@ part of lostmail
 pub fn PostOffice.send(edit self, handle: Handle, take body: Body, enclosed: [Handle] = [])
     fails ForeignHandle | PartnerClosed | ReleasedHandle {
   claim never panics
-  claim succeeds
-    == (old @is_held(handle)
-      and enclosed.all(each => (old self).is_held(each))
-      and (old self).status(handle).is_partner_open)
+  claim fails_as_send(old self, handle, enclosed, fails, fails ForeignHandle, fails ReleasedHandle)
   claim if fails { identical(self, old self) }
-  claim (fails ForeignHandle)
-    == (old @is_foreign(handle) or enclosed.any(each => (old self).is_foreign(each)))
-  claim (fails ForeignHandle or fails ReleasedHandle)
-    == not (old @is_held(handle) and enclosed.all(each => (old self).is_held(each)))
   claim @has_issued(old self, [])
 
   // The message goes to the back of the partner's queue, and nowhere else.
-  claim if succeeds and @endpoint_of(handle) is some(from) {
-    mail = @mail(partner(from))
-    mail.last() is some(message)
-      and identical(mail, (old self).mail(partner(from)) + [message])
-      and identical(message.body, body)
-      and not message.is_update
-      and @hold(enclosed, message.enclosed)
-      and @keeps_mail_but(old self, partner(from))
+  claim if succeeds {
+    @has_posted(old self, handle, body, enclosed, is_update: false, has_replaced: false)
   }
 
-  to = @destination(handle, enclosed)
-  letter = Letter { body, enclosure_count: enclosed.size, is_update: false }
-  @network.queue_message(to, letter, enclosed, @handles)
-  @owners.set_ready(to, true)
+  @post(handle, body, enclosed, is_update: false)
 }
 
 // Sends as `send` does, but if the newest unread message in the partner's queue is an update too,
@@ -47,15 +31,8 @@ pub fn PostOffice.send_update(
   enclosed: [Handle] = [],
 ) -> ignorable Bool fails ForeignHandle | PartnerClosed | ReleasedHandle {
   claim never panics
-  claim succeeds
-    == (old @is_held(handle)
-      and enclosed.all(each => (old self).is_held(each))
-      and (old self).status(handle).is_partner_open)
+  claim fails_as_send(old self, handle, enclosed, fails, fails ForeignHandle, fails ReleasedHandle)
   claim if fails { identical(self, old self) }
-  claim (fails ForeignHandle)
-    == (old @is_foreign(handle) or enclosed.any(each => (old self).is_foreign(each)))
-  claim (fails ForeignHandle or fails ReleasedHandle)
-    == not (old @is_held(handle) and enclosed.all(each => (old self).is_held(each)))
   claim @has_issued(old self, [])
 
   // It replaces the newest message exactly when that's an update whose endpoints all have handles.
@@ -67,15 +44,8 @@ pub fn PostOffice.send_update(
   }
 
   // It ends up at the back of the partner's queue, and every other message stays where it was.
-  claim if succeeds and @endpoint_of(handle) is some(from) {
-    earlier = (old self).mail(partner(from))
-    mail = @mail(partner(from))
-    mail.last() is some(message)
-      and identical(mail, earlier[..earlier.size - Int(result)] + [message])
-      and identical(message.body, body)
-      and message.is_update
-      and @hold(enclosed, message.enclosed)
-      and @keeps_mail_but(old self, partner(from))
+  claim if succeeds {
+    @has_posted(old self, handle, body, enclosed, is_update: true, has_replaced: result)
   }
 
   // Whatever it replaces, nobody loses an ordinary message, or an endpoint that they could obtain.
@@ -89,15 +59,7 @@ pub fn PostOffice.send_update(
     if (old self).is_obtainable(slot) { @is_obtainable(slot) }
   }
 
-  to = @destination(handle, enclosed)
-  has_replaced = @network.withdraw_update(to)
-  letter = Letter { body, enclosure_count: enclosed.size, is_update: true }
-  @network.queue_message(to, letter, enclosed, @handles)
-  @owners.set_ready(to, true)
-  prove every slot: Size {
-    slot == to or @network.has_delivery(slot) == (old @network).has_delivery(slot)
-  }
-
+  has_replaced = @post(handle, body, enclosed, is_update: true)
   prove @drops_only_spare_copies(old self)
   prove every slot: Size {
     (old self).has_handle_to(slot) == (old @network.handle_count(slot) > 0)
@@ -109,6 +71,26 @@ pub fn PostOffice.send_update(
     if (old self).is_obtainable(slot) { @is_obtainable(slot) }
   } by {
     stays_obtainable(old self, self, slot)
+  }
+
+  has_replaced
+}
+
+// The steps of both kinds of send. Returns whether it replaced a stale update.
+inline fn PostOffice.post(
+  edit self,
+  handle: Handle,
+  take body: Body,
+  enclosed: [Handle],
+  is_update: Bool,
+) -> ignorable Bool {
+  to = @destination(handle, enclosed)
+  has_replaced = is_update and @network.withdraw_update(to)
+  letter = Letter { body, enclosure_count: enclosed.size, is_update }
+  @network.queue_message(to, letter, enclosed, @handles)
+  @owners.set_ready(to, true)
+  prove every slot: Size {
+    slot == to or @network.has_delivery(slot) == (old @network).has_delivery(slot)
   }
 
   has_replaced

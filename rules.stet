@@ -71,6 +71,47 @@ pub spec fn PostOffice.keeps_mail_but(self, before: PostOffice<Body>, changed: I
   every slot: Size { slot == changed or identical(@mail(slot), before.mail(slot)) }
 }
 
+// Either kind of send is refused for a foreign handle, or else for a released one, or else for a
+// closed partner, and for nothing else. The last three arguments say how the call ended.
+pub spec fn fails_as_send<Body: Owned>(
+  office: PostOffice<Body>,
+  handle: Handle,
+  enclosed: [Handle],
+  has_failed: Bool,
+  as_foreign: Bool,
+  as_released: Bool,
+) -> Bool {
+  has_foreign = office.is_foreign(handle) or enclosed.any(each => office.is_foreign(each))
+  are_held = office.is_held(handle) and enclosed.all(each => office.is_held(each))
+  is_partner_open = office.endpoint_of(handle) is some(from) and office.is_open(partner(from))
+  as_foreign == has_foreign
+    and (as_foreign or as_released) == not are_held
+    and has_failed == not (are_held and is_partner_open)
+}
+
+// That message is now at the back of the partner's queue, in place of the newest if it replaced
+// one. Every other message is where it was.
+pub spec fn PostOffice.has_posted(
+  self,
+  before: PostOffice<Body>,
+  handle: Handle,
+  body: Body,
+  enclosed: [Handle],
+  is_update: Bool,
+  has_replaced: Bool,
+) -> Bool {
+  from = @endpoint_of(handle) else return false
+  earlier = before.mail(partner(from))
+  mail = @mail(partner(from))
+  mail.last() is some(message)
+    and earlier.size >= Int(has_replaced)
+    and identical(mail, earlier[..earlier.size - Int(has_replaced)] + [message])
+    and identical(message.body, body)
+    and message.is_update == is_update
+    and @hold(enclosed, message.enclosed)
+    and @keeps_mail_but(before, partner(from))
+}
+
 pub spec fn PostOffice.has_handle_to(self, slot: Size) -> Bool {
   any handle: Handle { @endpoint_of(handle) == slot }
 }
