@@ -123,6 +123,16 @@ pub spec fn Table.extends(self, before: Table, added: [Handle]) -> Bool {
   }
 }
 
+// The table has gained one handle for each of those endpoints, and its others stay in their slots.
+pub spec fn Table.has_issued_for(self, before: Table, issued: [Handle], endpoints: [Size]) -> Bool {
+  @extends(before, issued)
+    and issued.size == endpoints.size
+    and (every at, handle in issued { @get(handle) == endpoints[at] })
+    and every slot: Size {
+      before.endpoint_at(slot) is none or @endpoint_at(slot) == before.endpoint_at(slot)
+    }
+}
+
 pub spec fn Table.endpoint_at(self, slot: Size) -> Size? {
   claim if result is some(endpoint) { @count_for(endpoint) > 0 }
 

@@ -155,36 +155,13 @@ pub fn PostOffice.receive(edit self, handle: Handle) -> Delivery<Body>
   }
 
   slot = @slot_of(handle)
-  letter = @network.take_letter(slot) else {
+  (body, received) = @network.take_message(slot, edit @handles) else {
     if not @network.take_notice(slot) { return :empty }
     @owners.set_ready(slot, false)
     return :partner_closed
   }
 
   @owners.set_ready(slot, @network.is_ready(slot))
-  proof removes_message(old @network.letters.items[slot], old @network.enclosures.items[slot])
-  spec before = @network
-  var received = List<Handle>()
-  received.reserve(letter.enclosure_count)
-  for done in 0..letter.enclosure_count {
-    invariant @network.is_settled() and @network.keeps_states(before)
-    invariant @network.enclosures.items
-      == before.enclosures.items.with_item_at(slot, before.enclosures.items[slot][done..])
-    invariant every each: Size { @handles.count_for(each) == @network.handle_count(each) }
-    invariant @handles.extends(old @handles, received)
-    invariant are_in_step(@owners, @handles, @roster)
-    invariant received.size == done and every at in 0..done {
-      @handles.get(received[at]) == before.enclosures.items[slot][at]
-    }
-
-    received.push(@handles.add(@network.deliver_enclosure(slot)))
-  }
-
-  // These steps keep the proof quick, since `adopt` needs all of PostOffice's claims to hold again.
-  prove @network.letters.items[slot].size == old @network.letters.items[slot].size - 1
-    and enclosure_total(@network.letters.items[slot]) == @network.enclosures.items[slot].size
-  prove @network.matches_letters()
-  prove identical(@mail(slot), (old self).mail(slot)[1..])
   if @owners.owner_of(handle.slot) is some(owner) { @adopt(received, owner) }
-  :message(letter.body, received)
+  :message(body, received)
 }

@@ -1,5 +1,5 @@
 // The endpoints and their queues. An endpoint is known here by its slot, and its handles are only
-// counted.
+// counted. A step that has to look one up, or issue one, is given the table of handles.
 
 part of lostmail
 
@@ -297,6 +297,31 @@ fn Network.withdraw_enclosure(edit self, slot: Size) {
   @endpoints[enclosed].holders -= 1
 }
 
+// Takes the oldest message out of a queue, and returns its body and a new handle for each copy.
+fn Network.take_message(edit self, slot: Size, edit table: handles.Table) -> (Body, List<Handle>)? {
+  proved require @is_settled() and @matches_letters() and @is_open(slot)
+  proved require every each: Size { table.count_for(each) == @handle_count(each) }
+
+  spec mail = (old self).mail(slot)
+
+  claim @is_settled() and @matches_letters()
+  claim @keeps_states(old self) and @keeps_queues_but(old self, slot)
+  claim every each: Size { table.count_for(each) == @handle_count(each) }
+  claim if result is some((body, received)) {
+    mail.first() is some(message)
+      and identical(@mail(slot), mail[1..])
+      and identical(body, message.body)
+      and table.has_issued_for(old table, received, message.enclosed)
+  } else {
+    mail.is_empty() and @mail(slot).is_empty() and identical(table, old table)
+  }
+
+  letter = try @take_letter(slot)
+  proof removes_message(old @letters.items[slot], old @enclosures.items[slot])
+  received = @deliver_enclosures(slot, letter.enclosure_count, edit table)
+  (letter.body, received)
+}
+
 fn Network.take_letter(edit self, slot: Size) -> Letter<Body>? {
   proved require slot < @endpoints.size
   claim identical(result, (old @letters.items[slot]).first())
@@ -342,6 +367,37 @@ fn Network.take_enclosure(edit self, slot: Size) -> Size? {
   prove @endpoints[enclosed].in_transit > 0 by { has_copies(old @enclosures.items, enclosed) }
   @endpoints[enclosed].in_transit -= 1
   enclosed
+}
+
+// Turns the oldest `count` copies in a queue into handles, and returns those.
+fn Network.deliver_enclosures(
+  edit self,
+  slot: Size,
+  count: Size,
+  edit table: handles.Table,
+) -> List<Handle> {
+  proved require @is_settled() and slot < @endpoints.size and count <= @enclosures.items[slot].size
+  proved require every each: Size { table.count_for(each) == @handle_count(each) }
+
+  spec queue = old @enclosures.items[slot]
+
+  claim @is_settled() and @keeps_states(old self)
+  claim @enclosures.items == (old @enclosures.items).with_item_at(slot, queue[count..])
+  claim every each: Size { table.count_for(each) == @handle_count(each) }
+  claim table.has_issued_for(old table, result, queue[..count])
+
+  var received = List<Handle>()
+  received.reserve(count)
+  for done in 0..count {
+    invariant @is_settled() and @keeps_states(old self)
+    invariant @enclosures.items == (old @enclosures.items).with_item_at(slot, queue[done..])
+    invariant every each: Size { table.count_for(each) == @handle_count(each) }
+    invariant table.has_issued_for(old table, received, queue[..done])
+
+    received.push(table.add(@deliver_enclosure(slot)))
+  }
+
+  received
 }
 
 // Turns the oldest copy in a queue into a handle, so no endpoint's total of holders changes.
