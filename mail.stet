@@ -60,7 +60,6 @@ pub fn PostOffice.send_update(
   }
 
   has_replaced = @post(handle, body, enclosed, is_update: true)
-  prove @drops_only_spare_copies(old self)
   prove every slot: Size {
     (old self).has_handle_to(slot) == (old @network.handle_count(slot) > 0)
   } by {
@@ -76,14 +75,22 @@ pub fn PostOffice.send_update(
   has_replaced
 }
 
-// The steps of both kinds of send. Returns whether it replaced a stale update.
-inline fn PostOffice.post(
+// The steps of both kinds of send. Returns whether it replaced a stale update. Marking this
+// `inline` makes both of them slower.
+fn PostOffice.post(
   edit self,
   handle: Handle,
   take body: Body,
   enclosed: [Handle],
   is_update: Bool,
 ) -> ignorable Bool {
+  claim fails_as_send(old self, handle, enclosed, fails, fails ForeignHandle, fails ReleasedHandle)
+  claim if succeeds {
+    @has_posted(old self, handle, body, enclosed, is_update, result)
+  }
+
+  claim @drops_only_spare_copies(old self)
+
   to = @destination(handle, enclosed)
   has_replaced = is_update and @network.withdraw_update(to)
   letter = Letter { body, enclosure_count: enclosed.size, is_update }
