@@ -3,21 +3,9 @@
 # seen. A change can pass every proof here and still have a user's release rejected.
 set -eu
 
-package=$PWD
-work=$(mktemp -d)
-trap 'rm -rf "$work"' EXIT
+. test/support/user_project.sh
 
-fail() {
-  echo "$1" >&2
-  cat "$work/log" >&2
-  exit 1
-}
-
-cd "$work"
-stet new user tool empty >log 2>&1 || fail "couldn't create a project"
-cd user
-stet add "$package" local/lostmail >../log 2>&1 || fail "couldn't add the package"
-if grep -q -e 'of `panic`' -e 'may not terminate' ../log; then
+if grep -q -e 'of `panic`' -e 'may not terminate' "$log"; then
   fail "the user is warned of a call of panic, or of a loop that may not end"
 fi
 
@@ -56,9 +44,9 @@ fn main() {
 }
 END
 
-stet release >../log 2>&1 || fail "the user's release was rejected"
-out/main >../log 2>&1 || fail "the user's program failed"
-[ "$(cat ../log)" = "closed 1, leaving 1
+attempt stet release || fail "the user's release was rejected"
+attempt out/main || fail "the user's program failed"
+[ "$(cat "$log")" = "closed 1, leaving 1
 the peer was told
 the handle belongs to another office
 replaced: true

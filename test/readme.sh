@@ -3,20 +3,7 @@
 # runs their loops on other mail.
 set -eu
 
-package=$PWD
-work=$(mktemp -d)
-trap 'rm -rf "$work"' EXIT
-
-fail() {
-  echo "$1" >&2
-  cat "$work/log" >&2
-  exit 1
-}
-
-cd "$work"
-stet new user tool empty >log 2>&1 || fail "couldn't create a project"
-cd user
-stet add "$package" local/lostmail >../log 2>&1 || fail "couldn't add the package"
+. test/support/user_project.sh
 
 # Each example is named for its section, as in examples/using_it.stet.
 mkdir examples
@@ -38,8 +25,8 @@ output_of() {
 
 for example in examples/*.stet; do
   name=$(basename "$example" .stet)
-  stet run "$example" >../log 2>&1 || fail "the example $name failed"
-  printed=$(awk '{ printf "%s%s", (NR > 1 ? ", " : ""), $0 }' ../log)
+  attempt stet run "$example" || fail "the example $name failed"
+  printed=$(awk '{ printf "%s%s", (NR > 1 ? ", " : ""), $0 }' "$log")
   [ "$printed" = "$(output_of "$name")" ] || fail "the example $name printed something else"
 
   # A comment beside a print shows what it prints.
@@ -149,4 +136,4 @@ $(loop_of "$name" | sed 's/^./  &/')
 END
 done
 
-stet test --thorough src/main.tests >../log 2>&1 || fail "a loop went wrong"
+attempt stet test --thorough src/main.tests || fail "a loop went wrong"
