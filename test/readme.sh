@@ -1,18 +1,28 @@
 #!/bin/sh
 # Copies README.md's examples into a new project, as a user would. Runs each as it stands, and then
 # runs their loops on other mail.
+#
+# To be tested, an example has to look like this:
+# - It's a whole program, in a block marked `stet`, and the only one under its `##` heading. That
+#   heading gives it its name, as "Using it" gives using_it.
+# - What it prints is listed in `output_of` below. A comment beside a print shows what that prints.
+#
+# If a statement of its main is a loop, the first such is copied into tests, along with the
+# statements before it. Then these have to hold too:
+# - Those statements make a PostOffice<Text> called `office`, with one channel. The handle
+#   `compositor` sends to the end that the loop reads.
+# - Each of their sends takes one line, so that the tests can leave it out.
+# - The loop prints each message's body, and "the compositor has gone" for the notice.
+# - Braces come in pairs, even in strings and comments, since counting them finds the loop's end.
 set -eu
 
 . test/support/user_project.sh
 
-# Each example is named for its section, as in examples/using_it.stet.
 mkdir examples
-awk '
-  /^## / { section = tolower(substr($0, 4)); gsub(/[^a-z]/, "_", section) }
-  /^```/ { file = /^```stet/ ? "examples/" section ".stet" : ""; next }
-  file { print > file }
-' "$package/README.md"
+attempt awk -f "$package/test/support/cut_examples.awk" "$package/README.md" ||
+  fail "couldn't cut out the examples"
 
+# The lines that an example prints, joined by commas, as they are in the comment on a loop's print.
 output_of() {
   case $1 in
     using_it) echo "closed 1, the peer was told" ;;
@@ -29,7 +39,7 @@ for example in examples/*.stet; do
   printed=$(awk '{ printf "%s%s", (NR > 1 ? ", " : ""), $0 }' "$log")
   [ "$printed" = "$(output_of "$name")" ] || fail "the example $name printed something else"
 
-  # A comment beside a print shows what it prints.
+  # The commas at both ends make a comment match whole lines of the output, and not part of one.
   sed -n 's|.*Console\.print(.* // ||p' "$example" | while read -r shown; do
     case ", $printed, " in
       *", $shown, "*) ;;
@@ -38,41 +48,30 @@ for example in examples/*.stet; do
   done
 done
 
-loop_start='^  (for|loop|while) '
-
-# An example's lines before its loop, apart from its sends. They name `office` and `compositor`.
-setup_of() {
-  awk "/$loop_start/ { exit } /^  / && !/^  office[.]send/" "examples/$1.stet"
-}
-
-# Its loop, up to the next statement of main.
-loop_of() {
-  awk "found && /^(  [^ }]|})/ { exit } /$loop_start/ { found = 1 } found" "examples/$1.stet"
-}
-
 cat >src/main.tests <<END
 import local/lostmail { Handle, PostOffice }
 
 const notice = "the compositor has gone"
 
+// The parameter of Console.print is called t.
 fn printed() -> List<Text> { Console.print.calls.map(call => call.args.t) }
 
 test "the loop under Updates shows the notice, and releases the endpoint that came before it" {
-$(setup_of updates)
+$(cat examples/updates.setup)
   (b1, b2) = office.open_channel()
   office.send_update(compositor, "at 1", [b2])
   office.release(b2)
   office.release(compositor)
-$(loop_of updates)
+$(cat examples/updates.loop)
   expect printed() == ["at 1", notice]
   expect office.receive(b1) == :partner_closed
   expect office.receive(b1) == :empty
 }
 
 test "the loop under Programs shows the notice" {
-$(setup_of programs)
+$(cat examples/programs.setup)
   office.release(compositor)
-$(loop_of programs)
+$(cat examples/programs.loop)
   expect printed() == [notice]
   expect office.ready_programs().is_empty()
 }
@@ -102,15 +101,18 @@ fn post(edit office: PostOffice<Text>, from: Handle, mail: [Letter]) -> (List<Te
 END
 
 # This goes for every example that has a loop, including any that's added later.
-for example in $(grep -l -E "$loop_start" examples/*.stet); do
-  name=$(basename "$example" .stet)
+for loop in examples/*.loop; do
+  name=$(basename "$loop" .loop)
+
+  # The loop goes inside another here, and Stet needs a block's indentation to match its braces.
+  indented_loop=$(sed 's/^./  &/' "$loop")
   cat >>src/main.tests <<END
 
 test "the loop in $name shows all that arrives, and keeps no handle that it has no use for" (
   mail: List<Letter>,
   is_closed: Bool,
 ) {
-$(setup_of "$name")
+$(cat "examples/$name.setup")
   var (expected, peers) = post(edit office, compositor, mail)
   if is_closed {
     office.release(compositor)
@@ -119,7 +121,7 @@ $(setup_of "$name")
 
   // A loop may leave some of the mail for its next run.
   for _ in 0..=expected.size {
-$(loop_of "$name" | sed 's/^./  &/')
+$indented_loop
     if printed().size >= expected.size { break }
   }
 
