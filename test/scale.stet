@@ -12,6 +12,13 @@ fn insist(is_true: Bool, expected: Str) {
   if not is_true { fail WrongAnswer { expected } }
 }
 
+// Each job that's compared runs again beside tens of thousands of other things, or more. Even a
+// glance at each of those would make it hundreds of times slower, so allowing ten times leaves room
+// for a noisy machine, and still catches that.
+fn insist_about_as_fast(time: Duration, baseline: Duration, expected: Str) {
+  insist(time < baseline * 10, expected)
+}
+
 fn timed<E>(job: Str, work: fn() fails E) fails E {
   start = Clock.monotonic()
   work()
@@ -76,9 +83,7 @@ fn small_loops_in_a_crowd() {
   office.collect()
   crowded = time_rounds(() => small_loop(edit office))
   Console.print("100 loops of 10: {alone.micros()} us alone, {crowded.micros()} us in a crowd")
-
-  // Even a glance at each of them would make it hundreds of times slower.
-  insist(crowded < alone * 10, "that other endpoints don't slow a collection")
+  insist_about_as_fast(crowded, alone, "that other endpoints don't slow a collection")
 }
 
 fn long_loop() {
@@ -159,7 +164,11 @@ fn short_lives_in_a_crowd() {
   windows = List.filled_by(million / 2, _ => open_window(edit office, compositor))
   crowded = time_rounds(() => short_life(edit office, compositor))
   Console.print("100 short programs: {alone.micros()} us alone, {crowded.micros()} us in a crowd")
-  insist(crowded < alone * 10, "that other handles and programs don't slow a list or an exit")
+  insist_about_as_fast(
+    crowded,
+    alone,
+    "that other handles and programs don't slow a list or an exit",
+  )
 
   timed("close half a million windows' peers in one exit", () => {
     insist(office.exit(compositor).size == windows.size, "each of the compositor's endpoints")
@@ -182,13 +191,17 @@ fn crowded_endpoint() {
 
   for _ in 0..million / 2 { _ = office.duplicate(spare) }
   unowned = time_rounds(() => pass_message(edit office, sender, inbox))
-  insist(unowned < alone * 10, "that handles with no owner don't slow a wake-up")
+  insist_about_as_fast(unowned, alone, "that handles with no owner don't slow a wake-up")
 
   for _ in 1..million / 2 { _ = office.duplicate(inbox) }
   idle = time_rounds(() => insist(office.receive(inbox) is :empty, "no mail"))
   timed("wake half a million handles to one endpoint", () => office.send(sender, 0))
   busy = time_rounds(() => pass_message(edit office, sender, inbox))
-  insist(max(idle, busy) < alone * 10, "that owned handles cost nothing if they stay as they are")
+  insist_about_as_fast(
+    max(idle, busy),
+    alone,
+    "that owned handles cost nothing if they stay as they are",
+  )
   insist(office.ready_handles(reader).size == million / 2, "each of the reader's handles")
   insist(office.exit(reader).is_empty(), "that the other handles keep it open")
 }
@@ -242,12 +255,12 @@ fn updates_behind_a_long_queue() {
 
   for _ in 0..million / 2 { _ = office.duplicate(inbox) }
   watched = time_rounds(() => _ = office.send_update(sender, 0, [sender]))
-  insist(watched < alone * 10, "that a replacement doesn't wake the reader's handles again")
+  insist_about_as_fast(watched, alone, "that a replacement doesn't wake the reader's handles again")
 
   for number in 0..million { office.send(sender, number, [sender]) }
   behind = time_rounds(() => _ = office.send_update(sender, 0, [sender]))
   Console.print("100 updates: {alone.micros()} us alone, {behind.micros()} us behind a million")
-  insist(behind < alone * 10, "that a long queue doesn't slow an update")
+  insist_about_as_fast(behind, alone, "that a long queue doesn't slow an update")
 
   office.send_update(sender, 0, List.filled(million, inbox))
   timed("replace an update with a million copies", () => {
@@ -289,7 +302,7 @@ fn requests_to_the_demo() {
   })
 
   late = time_rounds(() => request(edit desktop, editor, b1, b2))
-  insist(late < early * 10, "that earlier requests don't slow the demo")
+  insist_about_as_fast(late, early, "that earlier requests don't slow the demo")
   insist(desktop.office.status(b1).holders == 1, "that the demo keeps no handle")
 }
 
