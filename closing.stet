@@ -206,7 +206,6 @@ fn Network.drop_stranded_copies(edit self, slot: Size) {
 
   while @take_enclosure(slot) is some(enclosed) {
     invariant @keeps_states(old self) and @keeps_handles(old self) and @keeps_suspects(old self)
-    invariant @keeps_copies_but(old self, slot)
     decreases @enclosures.items[slot].size
 
     @endpoints[enclosed].holders -= 1

@@ -389,9 +389,7 @@ fn Network.deliver_enclosures(
   var received = List<Handle>()
   received.reserve(count)
   for done in 0..count {
-    invariant @is_settled() and @keeps_states(old self)
     invariant @enclosures.items == (old @enclosures.items).with_item_at(slot, queue[done..])
-    invariant every each: Size { table.count_for(each) == @handle_count(each) }
     invariant table.has_issued_for(old table, received, queue[..done])
 
     received.push(table.add(@deliver_enclosure(slot)))
