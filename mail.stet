@@ -90,6 +90,9 @@ fn PostOffice.post(
   }
 
   claim @drops_only_spare_copies(old self)
+  claim if succeeds and @endpoint_of(handle) is some(from) {
+    result == (is_update and (old @network).ends_in_replaceable_update(partner(from)))
+  }
 
   to = @destination(handle, enclosed)
   has_replaced = is_update and @network.withdraw_update(to)

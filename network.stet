@@ -232,10 +232,7 @@ fn Network.withdraw_update(edit self, slot: Size) -> Bool {
 
   spec mail = (old self).mail(slot)
 
-  claim result
-    == (mail.last() is some(stale)
-      and stale.is_update
-      and every enclosed in stale.enclosed { (old self).handle_count(enclosed) > 0 })
+  claim result == (old self).ends_in_replaceable_update(slot)
   claim @is_settled() and @matches_letters()
   claim @keeps_states(old self) and @keeps_handles(old self) and @keeps_queues_but(old self, slot)
   claim identical(@mail(slot), mail[..mail.size - Int(result)])

@@ -25,6 +25,13 @@ spec fn Network.mail(self, slot: Int) -> [Message<Body>] {
   messages(@letters.items[slot], @enclosures.items[slot])
 }
 
+spec fn Network.ends_in_replaceable_update(self, slot: Int) -> Bool {
+  0 <= slot < @endpoints.size
+    and @mail(slot).last() is some(stale)
+    and stale.is_update
+    and every enclosed in stale.enclosed { @handle_count(enclosed) > 0 }
+}
+
 spec fn Network.open_total(self) -> Int {
   @endpoints.count(endpoint => endpoint.state is not :closed)
 }
